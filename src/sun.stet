@@ -1,0 +1,94 @@
+// Finds when the sun is up.
+//
+// Days here are solar days, which run from one mean midnight at the barn's longitude to the next.
+// Each has exactly 1,440 minutes, with the daylight in its middle, whatever the local clocks do. So
+// neither a clock change nor a sunset at half past midnight can alter the length of a day.
+import ./minutes { Length, per_day }
+
+pub type Latitude = F64 where -90.0 <= it <= 90.0     // Degrees north.
+pub type Longitude = F64 where -180.0 <= it <= 180.0  // Degrees east.
+pub data Place { latitude: Latitude, longitude: Longitude }
+
+// A point in a solar day, in minutes since it began.
+pub type Point = Int where 0 <= it <= per_day
+
+pub const noon = per_day / 2
+
+// The part of a solar day in which there's light.
+pub data Span { from: Point, to: Point } where from <= to
+
+pub fn Span.length(self) -> Length { @to - @from }
+
+// The altitude of the sun's center, in degrees, when refraction shows its upper edge on the
+// horizon.
+const horizon = -0.833
+
+// Returns when a solar day begins. Days are numbered like dates, from 1 January 1970.
+pub fn Place.start_of_day(self, day: Int) -> Moment { Moment.from_seconds(@first_minute(day) * 60) }
+
+// Returns the solar day that includes this moment.
+pub fn Place.day_at(self, moment: Moment) -> Int {
+  (moment.seconds().floor_div(60) - @first_minute(0)).floor_div(per_day)
+}
+
+// The same as `start_of_day`, in minutes since 1970.
+fn Place.first_minute(self, day: Int) -> Int {
+  ahead_of_utc = (@longitude * 4.0).round().to_int() else panic("a longitude is finite")
+  day * per_day - ahead_of_utc
+}
+
+// Returns the span from sunrise to sunset, rounded outward to whole minutes. It begins at 0 if the
+// sun is up as the day begins, and runs to the day's end if the sun is up then. In the polar night
+// it's empty, and at noon.
+pub fn Place.daylight(self, day: Int) -> Span {
+  first = @first_minute(day)
+  is_up_at_start = @is_sun_up(first)
+  is_up_at_end = @is_sun_up(first + per_day)
+
+  // Beside a pole the season moves the sun more than the hour does, so noon may not be its highest.
+  bright = if @is_sun_up(first + noon) {
+    noon
+  } else if is_up_at_start {
+    0
+  } else if is_up_at_end {
+    per_day
+  } else {
+    return Span { from: noon, to: noon }
+  }
+
+  Span {
+    from: if is_up_at_start { 0 } else { @edge_of_daylight(first, 0, bright) },
+    to: if is_up_at_end { per_day } else { @edge_of_daylight(first, per_day, bright) },
+  }
+}
+
+// Given a dark point and a bright one, returns the dark point between them that's beside daylight.
+fn Place.edge_of_daylight(self, first_minute: Int, dark: Point, bright: Point) -> Point {
+  var down = dark, up = bright
+  while (up - down).abs() > 1 {
+    middle = (down + up) / 2
+    if @is_sun_up(first_minute + middle) { up = middle } else { down = middle }
+  }
+
+  down
+}
+
+// Uses the Astronomical Almanac's short formulas, which are good to 0.01 degrees from 1950 to 2050,
+// and drift slowly outside those years. The time is in minutes since 1970.
+fn Place.is_sun_up(self, minute: Int) -> Bool {
+  days = F64(minute) / F64(per_day) - 10957.5  // Since noon on 1 January 2000.
+  anomaly = (357.528 + 0.9856003 * days).to_radians()
+  mean_longitude = 280.460 + 0.9856474 * days
+  ecliptic = (mean_longitude + 1.915 * anomaly.sin() + 0.020 * (2.0 * anomaly).sin()).to_radians()
+  tilt = (23.439 - 0.0000004 * days).to_radians()
+
+  declination = (tilt.sin() * ecliptic.sin()).asin()
+  right_ascension = (tilt.cos() * ecliptic.sin()).atan2(ecliptic.cos())
+  sidereal_time = (mean_longitude + 360.0 * days + @longitude).to_radians()
+  hour_angle = sidereal_time - right_ascension
+
+  latitude = @latitude.to_radians()
+  sine_of_altitude =
+    latitude.sin() * declination.sin() + latitude.cos() * declination.cos() * hour_angle.cos()
+  sine_of_altitude > horizon.to_radians().sin()
+}
