@@ -1,0 +1,106 @@
+// Reads the co-op's list of flocks, which is a CSV file with a row for each.
+import csv
+import time
+import tzdata
+import unicode
+import zone { Zone }
+import ./minutes
+import ./ramp { Goal }
+import ./sun { Latitude, Longitude, Place }
+
+pub data Flock { name: Text, place: Place, zone: Zone, start: time.Date, goal: Goal }
+
+// A row's cells stay as text until `Row.flock`, so that a mistake affects only that row.
+data Cells {
+  flock: Text,
+  latitude: Text,
+  longitude: Text,
+  time_zone: Text,
+  start: Text,
+  target: Text,
+  current: Text,
+}
+
+Cells is csv.Csv
+
+pub type Row { pub readonly line: Int, cells: Cells, has_shared_name: Bool = false }
+
+pub data MissingColumn { name: Text }
+
+pub MissingColumn is Shown {
+  fn text(self) -> LogLine { "the first line has no column called {@name}" }
+}
+
+// Why a row isn't a flock.
+pub table Mistake | message: LogLine {
+  name            | "the flock needs a name, with no slash or control character, and no dot first"
+  shared_name     | "another flock has the same name"
+  latitude        | "latitude must be degrees north, from -90 to 90"
+  longitude       | "longitude must be degrees east, from -180 to 180"
+  time_zone       | "time_zone must be an IANA name, such as America/Chicago"
+  start           | "start must be a date, such as 2027-09-01"
+  target          | "target must be a length from 0:00 to 24:00, such as 16:00"
+  current         | "current must be empty, or a length from 0:00 to 24:00, such as 14:00"
+}
+
+// Fails only if the file as a whole can't be understood. It skips rows in which every cell is
+// empty, which spreadsheets often leave at the end.
+pub fn read_rows(text: Str) -> List<Row> {
+  var reader = csv.named_reader(text, ',')
+  reader.rename_columns(name => name.trim().lower_ascii())
+  for name in csv.column_names<Cells>() {
+    if not reader.names.has(name) { fail MissingColumn { name } }
+  }
+
+  var rows = List<Row>()
+  while reader.next() {
+    if reader.row.all(cell => cell.is_blank()) { continue }
+    cells = reader.decode<Cells>(csv.RecordOptions { trim_cells: true })
+    rows.push(Row { line: reader.line, cells })
+  }
+
+  mark_shared_names(edit rows)
+  rows
+}
+
+// Names are compared loosely, because on many disks "North" and "north" would be one file.
+fn mark_shared_names(edit rows: [Row]) {
+  var uses = Map<Text, Int>()
+  for row in rows { uses.increment(unicode.name_key(row.name())) }
+  for edit row in rows {
+    row.has_shared_name = uses.get(unicode.name_key(row.name())) != 1
+  }
+}
+
+pub fn Row.name(self) -> Str { @cells.flock }
+
+pub fn Row.flock(self) -> Flock {
+  if not can_name_a_file(@name()) { fail Mistake.name }
+  if @has_shared_name { fail Mistake.shared_name }
+  latitude = parse_latitude(@cells.latitude) else fail Mistake.latitude
+  longitude = parse_longitude(@cells.longitude) else fail Mistake.longitude
+  clocks = tzdata.load(@cells.time_zone) else fail Mistake.time_zone
+  start = time.Date.parse(@cells.start) else fail Mistake.start
+  target = minutes.parse_length(@cells.target) else fail Mistake.target
+  current = parse_current(@cells.current) else fail Mistake.current
+  Flock {
+    name: @name(),
+    place: Place { latitude, longitude },
+    zone: clocks,
+    start,
+    goal: Goal { target, current },
+  }
+}
+
+fn can_name_a_file(name: Str) -> Bool {
+  not name.is_empty()
+    and not name.starts_with(".")
+    and not name.char_list().any(c => c is '/' | '\\' or c.is_unsafe_to_print())
+}
+
+fn parse_latitude(text: Str) -> Latitude? { Latitude.of(try text.to_float()) }
+fn parse_longitude(text: Str) -> Longitude? { Longitude.of(try text.to_float()) }
+
+fn parse_current(text: Str) -> minutes.Length? {
+  if text.is_empty() { 0 } else { minutes.parse_length(text) }
+}
