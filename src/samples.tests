@@ -1,0 +1,26 @@
+// Flocks that several modules' tests share.
+import ./flocks { Flock }
+
+pub const header = "flock,latitude,longitude,time_zone,start,target,current\n"
+
+// Barns whose sky or clocks are awkward in different ways.
+pub table Barn | cells: Str {
+  madison      | "43.07,-89.4,America/Chicago"
+  quito        | "-0.18,-78.47,America/Guayaquil"
+  otago        | "-45.87,170.5,Pacific/Auckland"
+  joensuu      | "62.6,29.76,Europe/Helsinki"
+  reykjavik    | "64.15,-21.94,Atlantic/Reykjavik"
+  tromso       | "69.65,18.96,Europe/Oslo"
+  kashgar      | "39.47,75.99,Asia/Shanghai"
+  kiritimati   | "1.87,-157.43,Pacific/Kiritimati"
+  lord_howe    | "-31.55,159.08,Australia/Lord_Howe"
+  south_pole   | "-90,0,Antarctica/South_Pole"
+}
+
+pub fn Barn.row(self, start: Str, target: Str, current: Str = "") -> Text {
+  "{@name},{@cells},{start},{target},{current}\n"
+}
+
+pub fn Barn.flock(self, start: Str, target: Str, current: Str = "") -> Flock {
+  flocks.read_rows(header + @row(start, target, current))[0].flock()
+}

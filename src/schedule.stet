@@ -1,0 +1,95 @@
+// Plans one flock's season: when the lights come on and go off on each day.
+import time
+import ./flocks { Flock }
+import ./minutes { Length, per_day }
+import ./ramp { week }
+import ./sun { Point, Span }
+
+pub type SeasonDays = Int where it >= 1, "must be at least 1"
+
+// One solar day. The lights are on for a single span, so they leave no gap.
+pub type Day { pub readonly start: Moment, pub readonly daylight: Span, pub readonly lights: Span }
+  // The lights come on no later than sunrise, and go off no earlier than sunset.
+  claim @lights.from <= @daylight.from and @daylight.to <= @lights.to
+
+pub fn Day.natural(self) -> Length { @daylight.length() }
+pub fn Day.lit(self) -> Length { @lights.length() }
+pub fn Day.moment_at(self, point: Point) -> Moment { @start + 1m * point }
+
+// The season doesn't fit in the years 0 to 9999, which are all that a date can have.
+pub data OffTheCalendar {}
+
+// Returns a Day for each day of the season, beginning with the flock's start date.
+pub fn plan(flock: Flock, days: SeasonDays) -> List<Day> {
+  claim fails == not fits_calendar(flock.start, days)
+  claim if succeeds { result.size == days }
+  claim if succeeds {
+    every i in 0..days {
+      result[i].daylight == flock.place.daylight(first_day(flock) + i)
+    }
+  }
+
+  // The weekly limit. The first week is compared with the light that the flock had before it.
+  claim if succeeds {
+    every i in 7..days {
+      result[i].lit() <= result[i - 7].lit() + 15 or result[i].lit() == result[i].natural()
+    }
+  }
+
+  claim if succeeds {
+    every i in 0..min(days, 7) {
+      result[i].lit() <= flock.place.daylight(first_day(flock) + i - 7).length() + 15
+        or result[i].lit() <= flock.goal.current + 15
+        or result[i].lit() == result[i].natural()
+    }
+  }
+
+  // The target is never passed, and is approached as fast as the limit allows.
+  claim if succeeds {
+    every day in result { day.lit() <= flock.goal.target or day.lit() == day.natural() }
+  }
+
+  claim if succeeds {
+    every i in 7..days {
+      result[i].lit() >= min(flock.goal.target, result[i - 7].lit() + 15)
+    }
+  }
+
+  claim if succeeds {
+    every day in result { day.lit() >= min(flock.goal.current, flock.goal.target) }
+  }
+
+  if not fits_calendar(flock.start, days) { fail OffTheCalendar {} }
+  first = first_day(flock)
+  daylight = List.filled_by(week + days, i => flock.place.daylight(first - week + i))
+  lit = ramp.lit_lengths(daylight.map(span => span.length()), flock.goal)
+  List.filled_by(days, i => Day {
+    start: flock.place.start_of_day(first + i),
+    daylight: daylight[week + i],
+    lights: lights_around(daylight[week + i], lit[week + i]),
+  })
+}
+
+// The lights can come on the day before a date or go off the day after, so each end needs a spare.
+fn fits_calendar(start: time.Date, days: SeasonDays) -> Bool {
+  start.plus_days(-1) is not none and start.plus_days(days) is not none
+}
+
+// Returns the solar day that's under way at noon on the start date, by the barn's clocks.
+fn first_day(flock: Flock) -> Int {
+  flock.place.day_at(flock.zone.start_of_day(flock.start) + 12h)
+}
+
+// Adds half of the extra light before sunrise and half after sunset. The span stays inside its
+// solar day, since a timer that got one day's "off" after the next day's "on" would leave that day
+// dark.
+fn lights_around(daylight: Span, lit: Length) -> Span {
+  require lit >= daylight.length()
+
+  claim result.length() == lit
+  claim result.from <= daylight.from and daylight.to <= result.to
+
+  extra = lit - daylight.length()
+  on = (daylight.from - extra / 2).clamp(0, per_day - lit)
+  Span { from: on, to: on + lit }
+}

@@ -1,0 +1,61 @@
+import ./samples { Barn }
+
+test "the extra light is split between morning and evening" {
+  expect lights_around(Span { from: 400, to: 1000 }, 661) == Span { from: 370, to: 1031 }
+}
+
+test "what doesn't fit at one end of the day goes to the other" {
+  expect lights_around(Span { from: 10, to: 1400 }, 1430) == Span { from: 0, to: 1430 }
+  expect lights_around(Span { from: 40, to: 1430 }, 1430) == Span { from: 10, to: 1440 }
+}
+
+test "the season begins on the start date, on either side of the date line" {
+  flock = each(Barn.madison, Barn.otago, Barn.kiritimati, Barn.kashgar).flock("2027-09-01", "16")
+  day = plan(flock, 1)[0]
+  expect flock.zone.to_local(day.moment_at(day.daylight.from)).date == flock.start
+}
+
+test "an autumn flock climbs from 13:12 to 16:00 in eleven weeks and two days" {
+  days = plan(Barn.madison.flock("2027-09-01", "16"), 365)
+  expect days[0].lights == days[0].daylight
+  expect days[0].lit() == 13 * 60 + 12  // 13:11, with both ends rounded outward.
+  expect days.find_where(day => day.lit() == 960) == 79
+}
+
+test "a season has to fit the calendar" {
+  expect plan(Barn.otago.flock("0000-01-01", "16"), 1) fails OffTheCalendar {}
+  expect plan(Barn.otago.flock("9999-12-01", "16"), 31) fails OffTheCalendar {}
+  expect plan(Barn.otago.flock("2027-01-01", "16"), Int.max_value()) fails OffTheCalendar {}
+  expect plan(Barn.otago.flock(each("0000-01-02", "9999-12-01"), "16"), 30).size == 30
+}
+
+// The proofs compare days that are a week apart. This compares each day with the one before.
+fn expect_no_day_shrinks(flock: Flock) {
+  days = plan(flock, 700)
+  for i in 1..days.size {
+    expect days[i].lit() >= min(days[i - 1].lit(), flock.goal.target)
+    expect days[i].moment_at(days[i].lights.from) >= days[i - 1].moment_at(days[i - 1].lights.to)
+  }
+
+  expect days[699].lit() >= flock.goal.target
+}
+
+test "the day never shrinks below the target, and in the end reaches it" (
+  barn: Barn,
+  days_later: u16,
+  goal: ramp.Goal,
+) {
+  flock = barn.flock("2000-01-01", "16")
+  start = flock.start.plus_days(days_later) else panic("that's before the year 2200")
+  expect_no_day_shrinks(Flock { ..flock, start, goal })
+}
+
+test "nor does it at any latitude, whenever the season starts" {
+  flock = Barn.madison.flock("2027-{each(1..=12).zero_pad(2)}-15", "24")
+  for latitude in -90..=90 by 3 {
+    expect_no_day_shrinks(Flock {
+      ..flock,
+      place: sun.Place { latitude: F64(latitude), longitude: 0.0 },
+    })
+  }
+}
