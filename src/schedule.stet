@@ -1,5 +1,6 @@
 // Plans one flock's season: when the lights come on and go off on each day.
 import time
+import zone { LocalTime, Zone }
 import ./flocks { Flock }
 import ./minutes { Length, per_day }
 import ./ramp { week }
@@ -15,6 +16,22 @@ pub type Day { pub readonly start: Moment, pub readonly daylight: Span, pub read
 pub fn Day.natural(self) -> Length { @daylight.length() }
 pub fn Day.lit(self) -> Length { @lights.length() }
 pub fn Day.moment_at(self, point: Point) -> Moment { @start + 1m * point }
+
+pub fn Day.clock_at(self, point: Point, clocks: Zone) -> LocalTime {
+  clocks.to_local(@moment_at(point))
+}
+
+pub fn Day.date(self, clocks: Zone) -> time.Date { @clock_at(sun.noon, clocks).date }
+
+// Returns none if the sun stays down, or is already up as the day begins.
+pub fn Day.sunrise(self) -> Point? {
+  if @natural() == 0 or @daylight.from == 0 { none } else { @daylight.from }
+}
+
+// Returns none if the sun stays down, or is still up as the day ends.
+pub fn Day.sunset(self) -> Point? {
+  if @natural() == 0 or @daylight.to == per_day { none } else { @daylight.to }
+}
 
 // The season doesn't fit in the years 0 to 9999, which are all that a date can have.
 pub data OffTheCalendar {}
