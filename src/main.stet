@@ -7,6 +7,7 @@ import io
 import logging
 import system
 import ./flocks
+import ./report
 import ./schedule
 import ./timer_file
 
@@ -68,5 +69,5 @@ fn plan_and_save(flock: flocks.Flock, options: Options) {
   if io.is_same_file(file, options.list.path()) { fail WouldReplaceList {} }
   days = schedule.plan(flock, options.days)
   io.save(file, timer_file.format(days, flock.zone))
-  logging.info("planned")
+  report.log_season(flock, days)
 }

@@ -31,6 +31,63 @@ test "each flock gets a file, for a year unless --days says otherwise" with scen
   )
 }
 
+test "the log says who hit the weekly limit, and who had no sunrise" with scenarios {
+  rows = Barn.madison.row("2027-09-01", "16")
+    + Barn.tromso.row("2027-09-01", "16")
+    + Barn.quito.row("2027-09-01", "14", current: "14")
+  with_flocks(rows, () => {
+    log = run_command("flocks.csv out").stderr
+    expect lines_of("madison", log) == [
+      `info: hit the weekly limit from="2027-09-01" to="2027-11-18" days=79`,
+      `info: planned days=365 target_reached="2027-11-19"`,
+    ]
+    expect lines_of("quito", log) == [`info: planned days=365 target_reached="2027-09-01"`]
+    expect lines_of("tromso", log) == [
+      `info: hit the weekly limit from="2027-09-01" to="2027-09-16" days=16`,
+      `warn: no sunrise: polar night from="2027-11-28" to="2028-01-14" days=48`,
+      `warn: no sunrise: midnight sun from="2028-05-18" to="2028-07-25" days=69`,
+      `info: planned days=365 target_reached="2027-09-17"`,
+    ]
+  })
+}
+
+test "it says when the season is too short for the target" with scenarios {
+  with_flocks(Barn.madison.row("2027-09-01", "16"), () => {
+    expect lines_of("madison", run_command("flocks.csv out --days 7").stderr) == [
+      `info: hit the weekly limit from="2027-09-01" to="2027-09-07" days=7`,
+      `info: planned days=7 target_reached=never`,
+    ]
+  })
+}
+
+test "it warns of a cut in the lighting, and of a longitude with the wrong sign" with scenarios {
+  rows = Barn.madison.row("2027-09-01", "16", current: "18")
+    + "flipped,43.07,89.4,America/Chicago,2027-09-01,16,16\n"
+    + Barn.kashgar.row("2027-09-01", "16", current: "16")
+  with_flocks(rows, () => {
+    log = run_command("flocks.csv out").stderr
+    expect lines_of("madison", log)[0]
+      == "warn: the current lighting is longer than the target, and is cut on the start date"
+    expect lines_of("flipped", log)[0]
+      == "warn: the sun is highest far from noon, so check the time zone and the longitude's sign"
+    expect lines_of("kashgar", log) == [`info: planned days=365 target_reached="2027-09-01"`]
+  })
+}
+
+test "among many flocks, each logs just the lines that it would alone" with scenarios {
+  rows = Barn.all.map(barn => barn.row("2027-09-01", if barn is :otago { "?" } else { "16" }))
+  with_flocks(rows.join(""), () => {
+    log = run_command("flocks.csv out").stderr
+    expect Barn.all.sum(barn => lines_of(barn.name, log).size) == log.lines().size
+    for i, barn in Barn.all {
+      write_file("alone.csv", header + "\n".repeat(i) + rows[i])
+      alone = lines_of(barn.name, run_command("alone.csv out").stderr)
+      expect not alone.is_empty()
+      expect lines_of(barn.name, log) == alone
+    }
+  })
+}
+
 test "a mistake in one flock doesn't stop the others" with scenarios {
   rows = Barn.madison.row("2027-09-01", "26")
     + Barn.otago.row("2027-03-01", "15")

@@ -17,6 +17,11 @@ awk 'BEGIN {
 [ "$(cat summary)" = "planned 900 of 900 flocks" ] || fail "wrong summary: $(cat summary)"
 [ "$(cat out/*.csv | wc -l)" -eq $((900 * 366)) ] || fail "some days are missing"
 
+# Lines from different cores stay whole, and each names its flock.
+whole_line='^(info|warn): [a-z :,]+( [a-z_]+=[^ ]+)* flock="barn-[0-9]+"$'
+if grep -Ev "$whole_line" log; then fail "those lines aren't whole and tagged"; fi
+[ "$(grep -c '^info: planned' log)" -eq 900 ] || fail "some flocks aren't in the log"
+
 # Planning on one core gives the same schedules and the same log lines.
 STET_CORES=1 "$PROGRAM" flocks.csv alone > summary 2> log-alone
 diff -r out alone

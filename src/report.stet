@@ -1,0 +1,75 @@
+// Tells the office what happened in a flock's season. The caller tags these lines with the flock.
+import logging
+import ./flocks { Flock }
+import ./schedule { Day }
+import ./sun
+
+// What the office wants to know about a day.
+table Event    | level: logging.Level | message: LogLine {
+  weekly_limit | :info                | "hit the weekly limit"
+  polar_night  | :warn                | "no sunrise: polar night"
+  midnight_sun | :warn                | "no sunrise: midnight sun"
+}
+
+fn Event.happens_on(self, day: Day, flock: Flock) -> Bool {
+  match self {
+    // Nothing but the limit keeps a day short of its target.
+    :weekly_limit => day.lit() < flock.goal.target
+    :polar_night => day.sunrise() is none and day.natural() == 0
+    :midnight_sun => day.sunrise() is none and day.natural() > 0
+  }
+}
+
+// Days in a row, by their positions in the season.
+data Stretch { first: Size, last: Size }
+
+fn stretches(days: [Day], is_wanted: fn(Day) -> Bool) -> List<Stretch> {
+  var found = List<Stretch>()
+  for i, day in days {
+    if not is_wanted(day) { continue }
+    if edit found.last() is some(latest) and latest.last == i - 1 {
+      latest.last = i
+    } else {
+      found.push(Stretch { first: i, last: i })
+    }
+  }
+
+  found
+}
+
+// Logs a line for each stretch of days, since one for each day would bury the rest of the log.
+pub fn log_season(flock: Flock, days: [Day]) {
+  require not days.is_empty()
+
+  warn_of_doubtful_details(flock, days[0])
+  for event in Event.all {
+    for stretch in stretches(days, day => event.happens_on(day, flock)) {
+      logging.log(event.level, event.message, [
+        ("from", "{days[stretch.first].date(flock.zone)}"),
+        ("to", "{days[stretch.last].date(flock.zone)}"),
+        ("days", "{stretch.last - stretch.first + 1}"),
+      ])
+    }
+  }
+
+  reached: LogLine = match days.first_where(day => day.lit() >= flock.goal.target) {
+    some(day) => "{day.date(flock.zone)}"
+    none => "never"
+  }
+
+  logging.info("planned", [("days", "{days.size}"), ("target_reached", reached)])
+}
+
+fn warn_of_doubtful_details(flock: Flock, first_day: Day) {
+  if flock.goal.current > flock.goal.target {
+    logging.warn("the current lighting is longer than the target, and is cut on the start date")
+  }
+
+  // Even in the far west of China, the sun is highest only a little after 15:00.
+  noon = first_day.clock_at(sun.noon, flock.zone).time
+  if noon.hour is not 8..=15 {
+    logging.warn(
+      "the sun is highest far from noon, so check the time zone and the longitude's sign"
+    )
+  }
+}
