@@ -74,6 +74,14 @@ test "it warns of a cut in the lighting, and of a longitude with the wrong sign"
   })
 }
 
+test "it warns when lights that are on all day can't avoid a repeated time" with scenarios {
+  with_flocks("azores,37.74,-25.67,Atlantic/Azores,2027-10-31,24,24\n", () => {
+    expect lines_of("azores", run_command("flocks.csv out --days 2").stderr)[0]
+      == "warn: the clocks go back, and a switch is at the second of two equal times "
+        + `from="2027-10-31" to="2027-10-31" days=1`
+  })
+}
+
 test "among many flocks, each logs just the lines that it would alone" with scenarios {
   rows = Barn.all.map(barn => barn.row("2027-09-01", if barn is :otago { "?" } else { "16" }))
   with_flocks(rows.join(""), () => {

@@ -5,10 +5,11 @@ import ./schedule { Day }
 import ./sun
 
 // What the office wants to know about a day.
-table Event    | level: logging.Level | message: LogLine {
-  weekly_limit | :info                | "hit the weekly limit"
-  polar_night  | :warn                | "no sunrise: polar night"
-  midnight_sun | :warn                | "no sunrise: midnight sun"
+table Event     | level: logging.Level | message: LogLine {
+  weekly_limit  | :info                | "hit the weekly limit"
+  polar_night   | :warn                | "no sunrise: polar night"
+  midnight_sun  | :warn                | "no sunrise: midnight sun"
+  repeated_time | :warn                | "the clocks go back, and a switch is at the second of two equal times"
 }
 
 fn Event.happens_on(self, day: Day, flock: Flock) -> Bool {
@@ -17,6 +18,7 @@ fn Event.happens_on(self, day: Day, flock: Flock) -> Bool {
     :weekly_limit => day.lit() < flock.goal.target
     :polar_night => day.sunrise() is none and day.natural() == 0
     :midnight_sun => day.sunrise() is none and day.natural() > 0
+    :repeated_time => day.switches_at_repeated_time(flock.zone)
   }
 }
 

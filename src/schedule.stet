@@ -80,10 +80,14 @@ pub fn plan(flock: Flock, days: SeasonDays) -> List<Day> {
   first = first_day(flock)
   daylight = List.filled_by(week + days, i => flock.place.daylight(first - week + i))
   lit = ramp.lit_lengths(daylight.map(span => span.length()), flock.goal)
-  List.filled_by(days, i => Day {
-    start: flock.place.start_of_day(first + i),
-    daylight: daylight[week + i],
-    lights: lights_around(daylight[week + i], lit[week + i]),
+  List.filled_by(days, i => {
+    day = Day {
+      start: flock.place.start_of_day(first + i),
+      daylight: daylight[week + i],
+      lights: lights_around(daylight[week + i], lit[week + i]),
+    }
+
+    day.avoiding_repeated_times(flock.zone)
   })
 }
 
@@ -109,4 +113,36 @@ fn lights_around(daylight: Span, lit: Length) -> Span {
   extra = lit - daylight.length()
   on = (daylight.from - extra / 2).clamp(0, per_day - lit)
   Span { from: on, to: on + lit }
+}
+
+// When the clocks go back, an hour's times come twice, and a timer acts on the first. So HHMM can't
+// name a moment in the second pass: the lights would switch an hour early.
+pub fn Day.switches_at_repeated_time(self, clocks: Zone) -> Bool {
+  @lit() > 0 and [@lights.from, @lights.to].any(point => {
+    clocks.to_moment(@clock_at(point, clocks)) is :ambiguous(_, second)
+      and second == @moment_at(point)
+  })
+}
+
+// Slides the lights as little as it can to keep both switches out of that second pass. If they have
+// no room to slide, they stay where they are, and the log warns of it.
+fn Day.avoiding_repeated_times(self, clocks: Zone) -> Day {
+  claim result.daylight == @daylight and result.lit() == @lit()
+
+  if not @switches_at_repeated_time(clocks) { return self }
+  for distance in 1..per_day {
+    for shift in [distance, -distance] {
+      if @slid_by(shift) is some(day) and not day.switches_at_repeated_time(clocks) { return day }
+    }
+  }
+
+  self
+}
+
+// Returns none if the lights would leave the solar day, or no longer cover the daylight.
+fn Day.slid_by(self, shift: Int) -> Day? {
+  from = try Point.of(@lights.from + shift)
+  to = try Point.of(@lights.to + shift)
+  if from > @daylight.from or to < @daylight.to { return none }
+  Day { ..self, lights: Span { from, to } }
 }

@@ -37,3 +37,43 @@ test "a date that the zone skipped has no row" {
   flock = flocks.read_rows(samples.header + samoa)[0].flock()
   expect rows(flock, 2).map(row => "{row[..10]}") == ["2011-12-29", "2011-12-31"]
 }
+
+test "lights that would come on in the repeated hour slide to its nearer end" {
+  // Finland's clocks go back from 04:00 to 03:00. These would have come on at 03:44 and 03:14.
+  expect rows(Barn.joensuu.flock("2027-10-31", "16", current: "16"), 1)[0]
+    .ends_with(",16:00,2027-10-31,0400,2027-10-31,2000")
+  expect rows(Barn.joensuu.flock("2027-10-31", "17", current: "17"), 1)[0]
+    .ends_with(",17:00,2027-10-31,0359,2027-10-31,1959")
+}
+
+// Does what a timer would with a date and a time: it acts when the clock first shows them.
+fn when_timer_acts(date: Str, time_text: Str, clocks: Zone) -> Moment {
+  wall = zone.parse("%Y-%m-%d %H%M", "{date} {time_text}") else panic("that isn't a date and time")
+  match wall.moment_in(clocks) {
+    :unique(moment) | :ambiguous(moment, _) => moment
+    :skipped(_, _) => panic("the clock never shows that time")
+  }
+}
+
+type UpTo23Hours = Int where 1 <= it <= 23 * 60
+
+// Lights that are on for longer may have no room to avoid a repeated time. main.tests has that
+// case.
+test "a timer that follows the file switches at the planned moments" (
+  barn: Barn,
+  target: UpTo23Hours,
+) {
+  length = minutes.format_length(target)
+  flock = barn.flock("2027-01-01", length, current: length)
+  days = schedule.plan(flock, 365)
+  var file = csv.named_reader(format(days, flock.zone), ',')
+  for day in days {
+    expect file.next()
+    [_, _, _, _, lit, on_date, on, off_date, off] = file.row else panic("a row has nine cells")
+    expect minutes.parse_length(lit) == day.lit()
+    expect when_timer_acts(on_date, on, flock.zone) == day.moment_at(day.lights.from)
+    expect when_timer_acts(off_date, off, flock.zone) == day.moment_at(day.lights.to)
+  }
+
+  expect not file.next()
+}
