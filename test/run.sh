@@ -17,6 +17,22 @@ awk 'BEGIN {
 [ "$(cat summary)" = "planned 900 of 900 flocks" ] || fail "wrong summary: $(cat summary)"
 [ "$(cat out/*.csv | wc -l)" -eq $((900 * 366)) ] || fail "some days are missing"
 
+# The saved files keep the weekly limit and each flock's own target.
+awk -F, '
+  function minutes(length_text) { split(length_text, part, ":"); return part[1] * 60 + part[2] }
+  function broke(rule) { print FILENAME ": " rule ": " $0; exit 1 }
+  FNR == 1 { next }
+  FILENAME == "flocks.csv" { targets["out/" $1 ".csv"] = minutes($6); next }
+  {
+    natural = minutes($4)
+    lit[FNR] = minutes($5)
+    if (lit[FNR] < natural) broke("shorter than the natural day")
+    if (lit[FNR] == natural) next
+    if (lit[FNR] > targets[FILENAME]) broke("over the target")
+    if (FNR > 8 && lit[FNR] > lit[FNR - 7] + 15) broke("over the weekly limit")
+  }
+' flocks.csv out/*.csv
+
 # Lines from different cores stay whole, and each names its flock.
 whole_line='^(info|warn): [a-z :,]+( [a-z_]+=[^ ]+)* flock="barn-[0-9]+"$'
 if grep -Ev "$whole_line" log; then fail "those lines aren't whole and tagged"; fi
