@@ -34,7 +34,7 @@ fn main() -> u8 {
   }
 
   planned = cores.map(rows, row => plan_and_log(row, options)).count(is_saved => is_saved)
-  Console.print("planned {planned} of {rows.size.with_noun("flock", "flocks")}")
+  Console.print("planned {planned.with_commas()} of {rows.size.with_noun("flock", "flocks")}")
   if planned == rows.size { 0 } else { some_flocks_failed }
 }
 
