@@ -22,3 +22,25 @@
 6. Every line of the log names its flock, so the office can see who hit the weekly limit or had days
    with no sunrise.
 7. A mistake in one flock's details never costs another flock its schedule.
+
+## Other rules that a user would notice
+- The start date has no added light, unless the flock is already lit. From there the day grows by two
+  or three minutes daily, and not in weekly jumps.
+- The extra light is split evenly between morning and evening, and an odd minute goes to the evening.
+- Sunrise and sunset are when the sun's upper edge is on a flat, sea-level horizon. Sunrise is rounded
+  down to a minute and sunset up.
+- A day runs from one mean solar midnight to the next, and its lights stay inside it. Light that
+  doesn't fit at one end goes to the other. If the sun is up as a day begins, the day has no sunrise,
+  even if the sun then dips for a few minutes.
+- In the polar night, the light is centered on mean solar noon.
+- When the clocks go back, a switch that would fall in the second pass of the repeated hour is moved
+  out of it, and the other switch moves with it. If there's no room for that, the log warns.
+- A flock has hit the weekly limit on each day that's lit for less than its target.
+- The log warns if mean solar noon on the start date is before 08:00 or from 16:00 on, which usually
+  means a wrong time zone or sign of longitude. The flock is still planned.
+- A flock's name can't be empty, begin with a dot, or have a slash, a backslash or a control character.
+  Flocks whose names differ only in case are all refused.
+- Columns may come in any order and any case. Other columns, empty rows and spaces around a cell are
+  ignored. A missing column, or a row with the wrong number of cells, stops the whole run.
+- A season, with a spare day at each end, has to fit in the years 0000 to 9999.
+- A schedule is never saved over the list of flocks.
