@@ -10,6 +10,9 @@
   never allows more than the target, so the day drops to the target on the start date.
 - **Is the midnight sun a day with no sunrise?** It's counted as one, like the polar night. The log
   says which of the two it was.
+- **Which of two flocks with one name is the mistake?** Rule 7 wants the other one planned, but
+  nothing says which that is, and a guess could give a barn another barn's schedule. So the name
+  counts as a mistake in both, and both are refused.
 
 ## Rules that must always hold
 1. My hens' day is never more than fifteen minutes longer than it was seven days earlier, unless the
@@ -41,6 +44,8 @@
 - A flock's name can't be empty, begin with a dot, or have a slash, a backslash or a control character.
   Flocks whose names differ only in case are all refused.
 - Columns may come in any order and any case. Other columns, empty rows and spaces around a cell are
-  ignored. A missing column, or a row with the wrong number of cells, stops the whole run.
+  ignored. A missing column, or a header that isn't valid CSV, stops the whole run.
+- A row with too few or too many cells, or with a stray quote, is refused, and the log guesses its
+  name. A quoted cell may have line breaks, but a line that's a whole row by itself is read as one.
 - A season, with a spare day at each end, has to fit in the years 0000 to 9999.
 - A schedule is never saved over the list of flocks.

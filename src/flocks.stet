@@ -6,6 +6,7 @@ import unicode
 import zone { Zone }
 import ./minutes
 import ./ramp { Goal }
+import ./sheet
 import ./sun { Latitude, Longitude, Place }
 
 pub data Flock { name: Text, place: Place, zone: Zone, start: time.Date, goal: Goal }
@@ -23,7 +24,12 @@ data Cells {
 
 Cells is csv.Csv
 
-pub type Row { pub readonly line: Int, cells: Cells, has_shared_name: Bool = false }
+pub type Row {
+  pub readonly line: Int,
+  cells: Cells,
+  flaw: csv.ErrorKind?,
+  has_shared_name: Bool = false,
+}
 
 pub data MissingColumn { name: Text }
 
@@ -31,7 +37,11 @@ pub MissingColumn is Shown {
   fn text(self) -> LogLine { "the first line has no column called {@name}" }
 }
 
-// Why a row isn't a flock.
+// The row isn't valid CSV, or has the wrong number of cells, so any cell may be in the wrong
+// column.
+pub data BrokenRow { flaw: csv.ErrorKind }
+
+// Why a row's cells aren't a flock.
 pub table Mistake | message: LogLine {
   name            | "the flock needs a name, with no slash or control character, and no dot first"
   shared_name     | "another flock has the same name"
@@ -43,30 +53,51 @@ pub table Mistake | message: LogLine {
   current         | "current must be empty, or a length from 0:00 to 24:00, such as 14:00"
 }
 
-// Fails only if the file as a whole can't be understood. It skips rows in which every cell is
-// empty, which spreadsheets often leave at the end.
+// Fails only if the header can't be understood. It skips rows in which every cell is empty, which
+// spreadsheets often leave at the end.
 pub fn read_rows(text: Str) -> List<Row> {
-  var reader = csv.named_reader(text, ',')
-  reader.rename_columns(name => name.trim().lower_ascii())
+  var header = csv.named_reader(text, ',')
+  lines_in_header = header.line + header.names.sum(name => name.count("\n"))
+  header.rename_columns(name => name.trim().lower_ascii())
   for name in csv.column_names<Cells>() {
-    if not reader.names.has(name) { fail MissingColumn { name } }
+    if not header.names.has(name) { fail MissingColumn { name } }
   }
 
-  var rows = List<Row>()
-  while reader.next() {
-    if reader.row.all(cell => cell.is_blank()) { continue }
-    cells = reader.decode<Cells>(csv.RecordOptions { trim_cells: true })
-    rows.push(Row { line: reader.line, cells })
-  }
-
+  var rows = sheet.rows(text.lines(), lines_in_header, header.names.size)
+    .filter(row => not row.cells.all(cell => cell.is_blank()))
+    .map(row => Row { line: row.line, cells: by_column(row.cells, header.names), flaw: row.flaw })
   mark_shared_names(edit rows)
   rows
 }
 
-// Names are compared loosely, because on many disks "North" and "north" would be one file.
+fn by_column(cells: [Text], columns: [Text]) -> Cells {
+  Cells {
+    flock: cell_under("flock", cells, columns),
+    latitude: cell_under("latitude", cells, columns),
+    longitude: cell_under("longitude", cells, columns),
+    time_zone: cell_under("time_zone", cells, columns),
+    start: cell_under("start", cells, columns),
+    target: cell_under("target", cells, columns),
+    current: cell_under("current", cells, columns),
+  }
+}
+
+const padding = ascii_set(" \t")
+
+// Returns an empty text if the row is too short to reach the column.
+fn cell_under(column: Str, cells: [Text], columns: [Text]) -> Text {
+  position = columns.find(column) else panic("the header has every column")
+  (cells.get(position) else return "").trim_chars(padding)
+}
+
+// Names are compared loosely, because on many disks "North" and "north" would be one file. A broken
+// row's name is only a guess, so it isn't held against another flock.
 fn mark_shared_names(edit rows: [Row]) {
   var uses = Map<Text, Int>()
-  for row in rows { uses.increment(unicode.name_key(row.name())) }
+  for row in rows {
+    if row.flaw is none { uses.increment(unicode.name_key(row.name())) }
+  }
+
   for edit row in rows {
     row.has_shared_name = uses.get(unicode.name_key(row.name())) != 1
   }
@@ -75,6 +106,7 @@ fn mark_shared_names(edit rows: [Row]) {
 pub fn Row.name(self) -> Str { @cells.flock }
 
 pub fn Row.flock(self) -> Flock {
+  if @flaw is some(flaw) { fail BrokenRow { flaw } }
   if not can_name_a_file(@name()) { fail Mistake.name }
   if @has_shared_name { fail Mistake.shared_name }
   latitude = parse_latitude(@cells.latitude) else fail Mistake.latitude

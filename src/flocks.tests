@@ -44,8 +44,75 @@ test "flocks that share a name are both refused, and the others aren't" {
   expect rows[1].flock().name == "South"
 }
 
-test "a file with a missing column or a broken row is refused whole" {
+test "a file with a missing column or a broken header is refused whole" {
   expect read_rows("") fails MissingColumn { name: "flock" }
   expect read_rows(header.replace("current", "curent")) fails MissingColumn { name: "current" }
-  expect read_rows("{header}a,0,0") fails csv.ParseError { line: 2, kind: :wrong_cell_count }
+  expect read_rows("\"{header}") fails csv.ParseError { line: 1, kind: :unclosed_quote }
+}
+
+test "a row with too few or too many cells is refused, since they may have shifted" {
+  row = each("a,0,0", "a,0,0,UTC,2027-09-01,16", "a,0,0,UTC,2027-09-01,15,30,")
+  expect read_flock(row) fails BrokenRow { flaw: :wrong_cell_count }
+}
+
+test "a broken row's name isn't held against another flock" {
+  rest = ",0,0,UTC,2027-09-01,16,\n"
+  rows = read_rows("{header}Hill, east{rest}Hill{rest}")
+  expect rows[0].flock() fails BrokenRow { flaw: :wrong_cell_count }
+  expect rows[1].flock().name == "Hill"
+}
+
+test "a heading and a note may have line breaks" {
+  rest = ",0,0,UTC,2027-09-01,16,\n"
+  rows = read_rows("\n\"Our\nnotes\",{header}\"old\nbarn\",a{rest},b{rest}")
+  expect rows.map(row => (row.line, row.flock().name)) == [(4, "a"), (6, "b")]
+}
+
+// A slip of the keyboard, which replaces `removed` characters of a row with what was typed.
+data Slip { at: u8, removed: u8, typed: Typed }
+
+table Typed   | text: Str {
+  nothing     | ""
+  comma       | ","
+  quote       | "\""
+  open_quote  | ",\""
+  close_quote | "\","
+  line_break  | "\n"
+  bare_cr     | "\r"
+}
+
+fn Slip.made_in(self, row: Str) -> Text {
+  from = Int(@at) % (row.size + 1)
+  "{row[..from]}{@typed.text}{row[min(from + Int(@removed), row.size)..]}"
+}
+
+fn expect_others_are_read(slips_by_row: [List<Slip>]) {
+  var text = "{header}"
+  for i, slips in slips_by_row {
+    var row = "barn-{i}-a,43,-89,America/Chicago,2027-09-01,16,"
+    for slip in slips { row = slip.made_in(row) }
+    text.add("{row}\n")
+  }
+
+  rows = read_rows(text)
+  for i, slips in slips_by_row {
+    if not slips.is_empty() { continue }
+    namesakes = rows.filter(row => row.name() == "barn-{i}-a" and row.flaw is none)
+    if namesakes.size > 1 {
+      // A slip gave another row this name. NOTES.md has that as an open question.
+      for row in namesakes { expect row.flock() fails Mistake.shared_name }
+    } else {
+      expect namesakes.map(row => row.flock().place) == [Place { latitude: 43.0, longitude: -89.0 }]
+    }
+  }
+}
+
+test "whatever slips are made in some rows, the others are read" (slips_by_row: List<List<Slip>>) {
+  expect_others_are_read(slips_by_row)
+}
+
+test "unless a slip turns one flock's name into another's" {
+  var slips_by_row = List.filled(10, List<Slip>())
+  slips_by_row.push([Slip { at: 5, removed: 1, typed: :nothing }])  // barn-10-a becomes barn-0-a.
+  expect_others_are_read(slips_by_row)
 }

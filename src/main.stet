@@ -50,6 +50,7 @@ fn plan_and_log(row: flocks.Row, options: Options) -> Bool {
   with Log = logging.ExtraFields { fields: [("flock", "{row.name()}")] } {
     plan_and_save(row.flock(), options) catch e {
       reason: LogLine = match e {
+        flocks.BrokenRow(broken) => "{broken.flaw.message()}"
         flocks.Mistake(mistake) => mistake.message
         schedule.OffTheCalendar(_) => "the season has to fit in the years 0000 to 9999"
         WouldReplaceList(_) => "its schedule would replace the list of flocks"

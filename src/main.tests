@@ -113,6 +113,22 @@ test "a mistake in one flock doesn't stop the others" with scenarios {
   })
 }
 
+test "nor does a row that leaves off its last comma, or has a stray quote" with scenarios {
+  rows = "A,43,-89,America/Chicago,2027-09-01,16\n\""
+    + Barn.quito.row("2027-09-01", "16")
+    + Barn.otago.row("2027-03-01", "15")
+  with_flocks(rows, () => {
+    run = run_command("flocks.csv out")
+    expect run.exit_code == 1
+    expect run.stdout == "planned 1 of 3 flocks\n"
+    expect lines_of("A", run.stderr)
+      == ["error: not planned: a row has a different number of cells than the header line=2"]
+    expect lines_of("quito", run.stderr) == ["error: not planned: a quote isn't closed line=3"]
+    expect count_days("out/otago.csv") == 365
+    expect read_file(each("out/A.csv", "out/quito.csv")) is none
+  })
+}
+
 test "nor does a file that can't be saved" with scenarios {
   with_flocks(Barn.madison.row("2027-09-01", "16") + Barn.otago.row("2027-03-01", "15"), () => {
     write_file("out/madison.csv/in the way", "")
@@ -137,12 +153,12 @@ fn refusal(message: Str) -> CommandResult {
 }
 
 test "a run that can't start says why, and exits with 2" with scenarios {
-  with_flocks("a,0,0\n", () => {
+  with_flocks("", () => {
     write_file("empty.csv", "")
+    write_file("broken.csv", "\"" + header)
     expect run_command("missing.csv out") == refusal("\"missing.csv\": no such file or folder")
     expect run_command("empty.csv out") == refusal("the first line has no column called flock")
-    expect run_command("flocks.csv out")
-      == refusal("a row has a different number of cells than the header, on line 2")
+    expect run_command("broken.csv out") == refusal("a quote isn't closed, on line 1")
     expect run_command("flocks.csv out --days 0")
       == refusal("--days: must be at least 1 (see --help)")
   })

@@ -1,0 +1,72 @@
+// Splits CSV into rows, in such a way that a broken row can't stop or swallow the others.
+import csv
+
+// `line` is where the row begins, counted from 1. If it has a flaw, its cells are only a guess.
+pub data Row { line: Int, cells: List<Text>, flaw: csv.ErrorKind? = none }
+
+// Returns the rows from `lines[first]` on. Each should have `width` cells.
+pub fn rows(lines: [Str], first: Size, width: Size) -> List<Row> {
+  // A line that's a whole row by itself is read as that row, whatever is on the other lines.
+  claim every i in first..lines.size {
+    if whole_row(lines[i], width) is some(cells) { has_row(result, i + 1, cells) }
+  }
+
+  var found = List<Row>(), at = first
+  while at < lines.size {
+    invariant first <= at
+    invariant every i in first..min(at, lines.size) {
+      if whole_row(lines[i], width) is some(cells) { has_row(found, i + 1, cells) }
+    }
+
+    line = at + 1
+    if whole_row(lines[at], width) is some(cells) {
+      found.push(Row { line, cells })
+      at += 1
+    } else if end_of_quote(lines, at, width) is some(end)
+        and whole_row(lines[at..end].join("\n"), width) is some(cells) {
+      found.push(Row { line, cells })
+      at = end
+    } else {
+      found.push(broken_row(lines[at], line))
+      at += 1
+    }
+  }
+
+  found
+}
+
+spec fn has_row(found: [Row], line: Int, cells: [Text]) -> Bool {
+  any row in found { row.line == line and row.cells == cells and row.flaw is none }
+}
+
+// A quoted cell may have line breaks, so this returns the position after the line that closes a
+// quote that `lines[at]` leaves open. A quote that would take in a whole row is a stray one.
+fn end_of_quote(lines: [Str], at: Size, width: Size) -> Size? {
+  claim if result is some(end) {
+    at < end <= lines.size and every i in at + 1..end { whole_row(lines[i], width) is none }
+  }
+
+  if not has_unpaired_quote(lines[at]) { return none }
+  for next in at + 1..lines.size {
+    if whole_row(lines[next], width) is not none { return none }
+    if has_unpaired_quote(lines[next]) { return next + 1 }
+  }
+
+  none
+}
+
+fn has_unpaired_quote(line: Str) -> Bool { line.count("\"") % 2 == 1 }
+
+// Returns the cells, if the text is one row of valid CSV with the right number of them.
+fn whole_row(text: Str, width: Size) -> List<Text>? {
+  [cells] = (csv.rows(text, ',') catch _ { return none }) else return none
+  if cells.size == width { cells } else { none }
+}
+
+fn broken_row(text: Str, line: Int) -> Row {
+  cells = csv.rows(text, ',').flat_map(row => row) catch e {
+    return Row { line, cells: text.split(',').map(cell => cell.replace("\"", "")), flaw: e.kind }
+  }
+
+  Row { line, cells, flaw: :wrong_cell_count }
+}
