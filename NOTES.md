@@ -42,7 +42,7 @@
 - The log warns if mean solar noon on the start date is before 08:00 or from 16:00 on, which usually
   means a wrong time zone or sign of longitude. The flock is still planned.
 - A flock's name can't be empty, begin with a dot, or have a slash, a backslash or a control character.
-  Flocks whose names differ only in case are all refused.
+  It has to be UTF-8. Flocks whose names differ only in case are all refused.
 - Columns may come in any order and any case. Other columns, empty rows and spaces around a cell are
   ignored. A missing column, or a header that isn't valid CSV, stops the whole run.
 - A row with too few or too many cells, or with a stray quote, is refused, and the log guesses its

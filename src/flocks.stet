@@ -44,6 +44,7 @@ pub data BrokenRow { flaw: csv.ErrorKind }
 // Why a row's cells aren't a flock.
 pub table Mistake | message: LogLine {
   name            | "the flock needs a name, with no slash or control character, and no dot first"
+  name_encoding   | "the name isn't UTF-8 text, so save the list as CSV UTF-8"
   shared_name     | "another flock has the same name"
   latitude        | "latitude must be degrees north, from -90 to 90"
   longitude       | "longitude must be degrees east, from -180 to 180"
@@ -108,6 +109,7 @@ pub fn Row.name(self) -> Str { @cells.flock }
 pub fn Row.flock(self) -> Flock {
   if @flaw is some(flaw) { fail BrokenRow { flaw } }
   if not can_name_a_file(@name()) { fail Mistake.name }
+  if @name().contains("\u{fffd}") { fail Mistake.name_encoding }
   if @has_shared_name { fail Mistake.shared_name }
   latitude = parse_latitude(@cells.latitude) else fail Mistake.latitude
   longitude = parse_longitude(@cells.longitude) else fail Mistake.longitude

@@ -40,7 +40,8 @@ fn main() -> u8 {
 
 // Does all that can fail before there's a flock to blame.
 fn prepare(options: Options) -> List<flocks.Row> {
-  rows = flocks.read_rows(io.read_text(options.list.path()))
+  // Bytes that aren't UTF-8 become U+FFFD, so that they're a mistake in just their own cell.
+  rows = flocks.read_rows(io.read(options.list.path()).utf8_lossy())
   io.make_folders(options.folder.path())
   rows
 }

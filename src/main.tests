@@ -129,6 +129,25 @@ test "nor does a row that leaves off its last comma, or has a stray quote" with 
   })
 }
 
+test "nor does a letter that isn't UTF-8, which matters only in a cell that's used" with scenarios {
+  with_flocks("", () => {
+    o_slash: List<u8> = [0xf8]  // ø in Latin-1.
+    rest = ",59.9,10.7,Europe/Oslo,2027-09-01,16,,"
+    write_file("flocks.csv", concat([
+      "{header.trim()},owner\nH",
+      o_slash,
+      "ns{rest}Ann\nb{rest}Bj",
+      o_slash,
+      "\nc{rest}Cy\n",
+    ]))
+    run = run_command("flocks.csv out")
+    expect run.stdout == "planned 2 of 3 flocks\n"
+    expect lines_of("H\u{fffd}ns", run.stderr)
+      == ["error: not planned: the name isn't UTF-8 text, so save the list as CSV UTF-8 line=2"]
+    expect count_days(each("out/b.csv", "out/c.csv")) == 365
+  })
+}
+
 test "nor does a file that can't be saved" with scenarios {
   with_flocks(Barn.madison.row("2027-09-01", "16") + Barn.otago.row("2027-03-01", "15"), () => {
     write_file("out/madison.csv/in the way", "")
