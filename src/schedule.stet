@@ -16,6 +16,8 @@ pub type Day { pub readonly start: Moment, pub readonly daylight: Span, pub read
 pub fn Day.natural(self) -> Length { @daylight.length() }
 pub fn Day.lit(self) -> Length { @lights.length() }
 pub fn Day.moment_at(self, point: Point) -> Moment { @start + 1m * point }
+pub fn Day.lights_on(self) -> Moment { @moment_at(@lights.from) }
+pub fn Day.lights_off(self) -> Moment { @moment_at(@lights.to) }
 
 pub fn Day.clock_at(self, point: Point, clocks: Zone) -> LocalTime {
   clocks.to_local(@moment_at(point))
@@ -43,6 +45,20 @@ pub fn plan(flock: Flock, days: SeasonDays) -> List<Day> {
   claim if succeeds {
     every i in 0..days {
       result[i].daylight == flock.place.daylight(first_day(flock) + i)
+        and result[i].start == flock.place.start_of_day(first_day(flock) + i)
+    }
+  }
+
+  // The first day's noon is the first one since the start date began. No day is skipped or repeated
+  // after it, and none has its lights switched off by the day before.
+  claim if succeeds {
+    0s <= result[0].moment_at(sun.noon) - flock.zone.start_of_day(flock.start) < 24h
+  }
+
+  claim if succeeds {
+    every i in 1..days {
+      result[i].start - result[i - 1].start == 24h
+        and result[i - 1].lights_off() <= result[i].lights_on()
     }
   }
 
@@ -96,9 +112,14 @@ fn fits_calendar(start: time.Date, days: SeasonDays) -> Bool {
   start.plus_days(-1) is not none and start.plus_days(days) is not none
 }
 
-// Returns the solar day that's under way at noon on the start date, by the barn's clocks.
+// Returns the first solar day whose noon isn't before the start date, by the barn's clocks. That's
+// the one that's under way just short of twelve hours into the date.
 fn first_day(flock: Flock) -> Int {
-  flock.place.day_at(flock.zone.start_of_day(flock.start) + 12h)
+  claim if flock.place.start_of_day(result) returns start {
+    0s <= start + 12h - flock.zone.start_of_day(flock.start) < 24h
+  }
+
+  flock.place.day_at(flock.zone.start_of_day(flock.start) + (12h - 1us))
 }
 
 // Adds half of the extra light before sunrise and half after sunset. The span stays inside its
@@ -127,7 +148,7 @@ pub fn Day.switches_at_repeated_time(self, clocks: Zone) -> Bool {
 // Slides the lights as little as it can to keep both switches out of that second pass. If they have
 // no room to slide, they stay where they are, and the log warns of it.
 fn Day.avoiding_repeated_times(self, clocks: Zone) -> Day {
-  claim result.daylight == @daylight and result.lit() == @lit()
+  claim result.start == @start and result.daylight == @daylight and result.lit() == @lit()
 
   if not @switches_at_repeated_time(clocks) { return self }
   for distance in 1..per_day {

@@ -15,6 +15,11 @@ test "the season begins on the start date, on either side of the date line" {
   expect flock.zone.to_local(day.moment_at(day.daylight.from)).date == flock.start
 }
 
+test "and where solar noon is at midnight, as on New Zealand's winter time at the South Pole" {
+  flock = Barn.south_pole.flock("2027-06-01", "16")
+  expect plan(flock, 2).map(day => "{day.date(flock.zone)}") == ["2027-06-01", "2027-06-02"]
+}
+
 test "an autumn flock climbs from 13:12 to 16:00 in eleven weeks and two days" {
   days = plan(Barn.madison.flock("2027-09-01", "16"), 365)
   expect days[0].lights == days[0].daylight
