@@ -28,7 +28,8 @@
 
 ## Other rules that a user would notice
 - The start date has no added light, unless the flock is already lit. From there the day grows by two
-  or three minutes daily, and not in weekly jumps.
+  or three minutes daily, and not in weekly jumps. Where the sun sets another pace, the day follows
+  it, and the weekly limit repeats that pace a week later.
 - The extra light is split evenly between morning and evening, and an odd minute goes to the evening.
 - Sunrise and sunset are when the sun's upper edge is on a flat, sea-level horizon. Sunrise is rounded
   down to a minute and sunset up.

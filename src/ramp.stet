@@ -24,6 +24,11 @@ pub fn lit_lengths(natural: [Length], goal: Goal) -> List<Length> {
 
   // The climb starts from the light that the flock has, and then takes all that the limit allows.
   claim if result.size > 7 { result[7] == max(natural[7], min(goal.current, goal.target)) }
+  claim every day in 8..min(result.size, 14) {
+    spec spread = result[7] + 15 * (day - 7) / 7
+    result[day] == max(natural[day], min(goal.target, min(spread, result[day - 7] + 15)))
+  }
+
   claim every day in 14..result.size { result[day] >= min(goal.target, result[day - 7] + 15) }
 
   // Hens go off lay when their day shrinks, so none loses lighting that its target has room for.

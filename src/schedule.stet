@@ -71,9 +71,34 @@ pub fn plan(flock: Flock, days: SeasonDays) -> List<Day> {
 
   claim if succeeds {
     every i in 0..min(days, 7) {
-      result[i].lit() <= flock.place.daylight(first_day(flock) + i - 7).length() + 15
-        or result[i].lit() <= flock.goal.current + 15
+      result[i].lit() <= lit_before_start(flock, i - 7) + 15
         or result[i].lit() == result[i].natural()
+    }
+  }
+
+  // The start date has no added light, unless the flock is already lit.
+  claim if succeeds {
+    result[0].lit() == max(result[0].natural(), min(flock.goal.current, flock.goal.target))
+  }
+
+  // The first week's fifteen minutes are spread evenly over its days, as far as the target and the
+  // weekly limit allow.
+  claim if succeeds {
+    every i in 1..min(days, 7) {
+      spec spread = result[0].lit() + 15 * i / 7
+      spec limit = lit_before_start(flock, i - 7) + 15
+      result[i].lit() == max(result[i].natural(), min(flock.goal.target, min(spread, limit)))
+    }
+  }
+
+  // So the hens get neither a jump nor a pause. If they're on their way to the target, have added
+  // light, and weren't lit for less in the week before, each day gains two or three minutes.
+  claim if succeeds and every i in -7..0 { lit_before_start(flock, i) >= result[0].lit() } {
+    every i in 1..min(days, 8) {
+      if result[i].natural() < result[i].lit() < flock.goal.target
+          and (i == 1 or result[i - 1].natural() < result[i - 1].lit()) {
+        2 <= result[i].lit() - result[i - 1].lit() <= 3
+      }
     }
   }
 
@@ -96,6 +121,12 @@ pub fn plan(flock: Flock, days: SeasonDays) -> List<Day> {
   first = first_day(flock)
   daylight = List.filled_by(week + days, i => flock.place.daylight(first - week + i))
   lit = ramp.lit_lengths(daylight.map(span => span.length()), flock.goal)
+  prove every i in 0..week { lit[i] == lit_before_start(flock, i - 7) }
+  prove every i in 1..min(days, 7) {
+    spec allowed = min(lit[week] + 15 * i / 7, lit[i] + 15)
+    lit[week + i] == max(daylight[week + i].length(), min(flock.goal.target, allowed))
+  }
+
   List.filled_by(days, i => {
     day = Day {
       start: flock.place.start_of_day(first + i),
@@ -105,6 +136,11 @@ pub fn plan(flock: Flock, days: SeasonDays) -> List<Day> {
 
     day.avoiding_repeated_times(flock.zone)
   })
+}
+
+// How long the flock was lit on a day before its season. Day -1 is the eve of the start date.
+spec fn lit_before_start(flock: Flock, day: Int) -> Int {
+  max(flock.place.daylight(first_day(flock) + day).length(), flock.goal.current)
 }
 
 // The lights can come on the day before a date or go off the day after, so each end needs a spare.

@@ -25,6 +25,7 @@ test "an autumn flock climbs from 13:12 to 16:00 in eleven weeks and two days" {
   expect days[0].lights == days[0].daylight
   expect days[0].lit() == 13 * 60 + 12  // 13:11, with both ends rounded outward.
   expect days.find_where(day => day.lit() == 960) == 79
+  for i in 1..79 { expect days[i].lit() - days[i - 1].lit() is 2 | 3 }
 }
 
 test "a season has to fit the calendar" {
