@@ -3,7 +3,7 @@
 // Days here are solar days, which run from one mean midnight at the barn's longitude to the next.
 // Each has exactly 1,440 minutes, with the daylight in its middle, whatever the local clocks do. So
 // neither a clock change nor a sunset at half past midnight can alter the length of a day.
-import ./minutes { Length, per_day }
+import ./minutes { Length, per_day, per_hour }
 
 pub type Latitude = F64 where -90.0 <= it <= 90.0     // Degrees north.
 pub type Longitude = F64 where -180.0 <= it <= 180.0  // Degrees east.
@@ -45,9 +45,12 @@ pub fn Place.daylight(self, day: Int) -> Span {
   is_up_at_start = @is_sun_up(first)
   is_up_at_end = @is_sun_up(first + per_day)
 
-  // Beside a pole the season moves the sun more than the hour does, so noon may not be its highest.
+  // On the shortest days the sun can rise and set on one side of mean noon. And beside a pole the
+  // season moves it more than the hour does, so it may be highest as the day begins or ends.
   bright = if @is_sun_up(first + noon) {
     noon
+  } else if @sunny_peak(first) is some(peak) {
+    peak
   } else if is_up_at_start {
     0
   } else if is_up_at_end {
@@ -62,6 +65,19 @@ pub fn Place.daylight(self, day: Int) -> Span {
   }
 }
 
+// Returns the point within six hours of noon at which the sun is highest, if it's up then.
+fn Place.sunny_peak(self, first_minute: Int) -> Point? {
+  var early: Point = noon - 6 * per_hour, late: Point = noon + 6 * per_hour
+  while early < late {
+    middle = (early + late) / 2
+    minute = first_minute + middle
+    is_climbing = @sine_of_altitude(minute) < @sine_of_altitude(minute + 1)
+    if is_climbing { early = middle + 1 } else { late = middle }
+  }
+
+  if @is_sun_up(first_minute + early) { early } else { none }
+}
+
 // Given a dark point and a bright one, returns the dark point between them that's beside daylight.
 fn Place.edge_of_daylight(self, first_minute: Int, dark: Point, bright: Point) -> Point {
   var down = dark, up = bright
@@ -73,9 +89,13 @@ fn Place.edge_of_daylight(self, first_minute: Int, dark: Point, bright: Point) -
   down
 }
 
+fn Place.is_sun_up(self, minute: Int) -> Bool {
+  @sine_of_altitude(minute) > horizon.to_radians().sin()
+}
+
 // Uses the Astronomical Almanac's short formulas, which are good to 0.01 degrees from 1950 to 2050,
 // and drift slowly outside those years. The time is in minutes since 1970.
-fn Place.is_sun_up(self, minute: Int) -> Bool {
+fn Place.sine_of_altitude(self, minute: Int) -> F64 {
   days = F64(minute) / F64(per_day) - 10957.5  // Since noon on 1 January 2000.
   anomaly = (357.528 + 0.9856003 * days).to_radians()
   mean_longitude = 280.460 + 0.9856474 * days
@@ -88,7 +108,5 @@ fn Place.is_sun_up(self, minute: Int) -> Bool {
   hour_angle = sidereal_time - right_ascension
 
   latitude = @latitude.to_radians()
-  sine_of_altitude =
-    latitude.sin() * declination.sin() + latitude.cos() * declination.cos() * hour_angle.cos()
-  sine_of_altitude > horizon.to_radians().sin()
+  latitude.sin() * declination.sin() + latitude.cos() * declination.cos() * hour_angle.cos()
 }

@@ -100,3 +100,34 @@ test "a solar day lasts until the next begins" (place: Place, day: i16) {
   expect place.day_at(start) == day
   expect place.day_at(start - 1s) == Int(day) - 1
 }
+
+// A slow model of `daylight`, which looks at every minute and has no margin.
+fn expect_covers_every_sunny_minute(place: Place, day: Int) {
+  daylight = place.daylight(day)
+  var sunny = List<Int>()
+  for point in 0..=1440 {
+    if place.is_sun_up(place.first_minute(day) + point) { sunny.push(point) }
+  }
+
+  expect daylight == match sunny {
+    [] => Span { from: 720, to: 720 }
+    else => Span { from: max(sunny[0] - 1, 0), to: min(sunny[sunny.size - 1] + 1, 1440) }
+  }
+}
+
+test "daylight has every minute that the sun is up" (place: Place, day: DayUntil2100) {
+  expect_covers_every_sunny_minute(place, day)
+}
+
+test "even on the shortest days, at the edges of the polar night" {
+  hemisphere = each(-1.0, 1.0)
+  for tenths in 660..=900 {
+    place = Place { latitude: hemisphere * F64(tenths) / 10.0, longitude: 19.0 }
+    for day in day_of("2027-01-01")..day_of("2028-01-01") {
+      if (place.daylight(day).length() == 0) != (place.daylight(day + 1).length() == 0) {
+        expect_covers_every_sunny_minute(place, day)
+        expect_covers_every_sunny_minute(place, day + 1)
+      }
+    }
+  }
+}
