@@ -1,5 +1,9 @@
 // Flocks that several modules' tests share.
+import time
+import tzdata
 import ./flocks { Flock }
+import ./minutes
+import ./ramp
 
 pub const header = "flock,latitude,longitude,time_zone,start,target,current\n"
 
@@ -24,3 +28,27 @@ pub fn Barn.row(self, start: Str, target: Str, current: Str = "") -> Text {
 pub fn Barn.flock(self, start: Str, target: Str, current: Str = "") -> Flock {
   flocks.read_rows(header + @row(start, target, current))[0].flock()
 }
+
+// Any flock that a list can have, even one whose time zone is wrong for its longitude.
+pub data AnyFlock { north: Tenths, east: Tenths, zone: u16, start: DayUntil2150, goal: ramp.Goal }
+
+type Tenths = Int where -900 <= it <= 900
+type DayUntil2150 = Int where 0 <= it <= 65_744
+
+const zone_names: List<Text> = tzdata.names()
+
+pub fn AnyFlock.row(self, name: Str) -> Text {
+  cells: List<Text> = [
+    name,
+    "{F64(@north) / 10.0}",
+    "{F64(@east) / 5.0}",
+    zone_names[Int(@zone) % zone_names.size],
+    "{time.Date.from_day_number(@start)}",
+    minutes.format_length(@goal.target),
+    minutes.format_length(@goal.current),
+  ]
+
+  "{cells.join(",")}\n"
+}
+
+pub fn AnyFlock.flock(self) -> Flock { flocks.read_rows(header + @row("any"))[0].flock() }

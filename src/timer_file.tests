@@ -1,5 +1,5 @@
 import ./flocks { Flock }
-import ./samples { Barn }
+import ./samples { AnyFlock, Barn }
 
 fn rows(flock: Flock, days: Int) -> List<Text> {
   format(schedule.plan(flock, days), flock.zone).lines()[1..].map(line => "{line}")
@@ -55,6 +55,74 @@ fn when_timer_acts(date: Str, time_text: Str, clocks: Zone) -> Moment {
   }
 }
 
+// HHMM has no seconds, but until 1972 some clocks weren't a whole number of minutes from UTC.
+fn start_of_minute(moment: Moment, clocks: Zone) -> Moment {
+  moment - 1s * clocks.offset_at(moment).seconds.floor_mod(60)
+}
+
+// Compares every cell of a season's file with the plan, and with the sun on the row's own date.
+fn expect_file_follows(days: [Day], flock: Flock) {
+  clocks = flock.zone
+  var file = csv.named_reader(format(days, clocks), ',')
+  for day in days {
+    expect file.next()
+    [date, sunrise, sunset, natural, lit, on_date, on, off_date, off] =
+      file.row else panic("a row has nine cells")
+    daylight = flock.place.daylight(flock.place.day_at(day.start))
+    (rises, sets) = (day.start + 1m * daylight.from, day.start + 1m * daylight.to)
+    is_dark = rises == sets
+    expect date == clocks.format("%F", day.start + 12h)
+    expect sunrise == if is_dark or daylight.from == 0 { "" } else { clocks.format("%H%M", rises) }
+    expect sunset == if is_dark or daylight.to == 1440 { "" } else { clocks.format("%H%M", sets) }
+    expect minutes.parse_length(natural) == (sets - rises).seconds() / 60
+    expect minutes.parse_length(lit) == day.lit()
+    if day.lit() == 0 {
+      expect is_dark and on_date + on + off_date + off == ""
+      continue
+    }
+
+    expect "{on_date} {on}" == clocks.format("%F %H%M", day.lights_on())
+    expect "{off_date} {off}" == clocks.format("%F %H%M", day.lights_off())
+    switched = (when_timer_acts(on_date, on, clocks), when_timer_acts(off_date, off, clocks))
+    planned = (start_of_minute(day.lights_on(), clocks), start_of_minute(day.lights_off(), clocks))
+
+    // The timer is wrong on just the days that the log warns of.
+    expect (switched != planned) == day.switches_at_repeated_time(clocks)
+    expect switched.0 <= rises
+    if switched == planned { expect switched.1 >= start_of_minute(sets, clocks) }
+  }
+
+  expect not file.next()
+}
+
+// Uses just the written cells. The sun's times have no date, so they're taken at the first moment
+// that the clock shows them once the lights are on.
+fn expect_written_lights_cover_written_daylight(text: Str, clocks: Zone) {
+  for row in csv.rows(text, ',')[1..] {
+    [_, sunrise, sunset, natural, lit, on_date, on, off_date, off] =
+      row else panic("a row has nine cells")
+    if lit == "0:00" {
+      expect natural == "0:00"
+      continue
+    }
+
+    (from, to) = (when_timer_acts(on_date, on, clocks), when_timer_acts(off_date, off, clocks))
+    expect minutes.parse_length(lit) == (to - from).seconds() / 60
+    if sunrise.is_empty() or sunset.is_empty() { continue }
+    rises = next_showing(sunrise, from, clocks)
+    sets = next_showing(sunset, rises, clocks)
+    expect sets <= to
+    expect minutes.parse_length(natural) == (sets - rises).seconds() / 60
+  }
+}
+
+fn next_showing(time_text: Str, earliest: Moment, clocks: Zone) -> Moment {
+  same_date = when_timer_acts(clocks.format("%F", earliest), time_text, clocks)
+  if same_date >= earliest { return same_date }
+  next_date = clocks.to_local(earliest).date.plus_days(1) else panic("that's before the year 9999")
+  when_timer_acts("{next_date}", time_text, clocks)
+}
+
 type UpTo23Hours = Int where 1 <= it <= 23 * 60
 
 // Lights that are on for longer may have no room to avoid a repeated time. main.tests has that
@@ -66,14 +134,26 @@ test "a timer that follows the file switches at the planned moments" (
   length = minutes.format_length(target)
   flock = barn.flock("2027-01-01", length, current: length)
   days = schedule.plan(flock, 365)
-  var file = csv.named_reader(format(days, flock.zone), ',')
-  for day in days {
-    expect file.next()
-    [_, _, _, _, lit, on_date, on, off_date, off] = file.row else panic("a row has nine cells")
-    expect minutes.parse_length(lit) == day.lit()
-    expect when_timer_acts(on_date, on, flock.zone) == day.moment_at(day.lights.from)
-    expect when_timer_acts(off_date, off, flock.zone) == day.moment_at(day.lights.to)
-  }
+  expect not days.any(day => day.switches_at_repeated_time(flock.zone))
+  expect_file_follows(days, flock)
+  expect_written_lights_cover_written_daylight(format(days, flock.zone), flock.zone)
+}
 
-  expect not file.next()
+test "so it does for any flock, except on the days that the log warns of" (any_flock: AnyFlock) {
+  flock = any_flock.flock()
+  expect_file_follows(schedule.plan(flock, 365), flock)
+}
+
+test "and in the odd cases: no room to slide, clocks with odd seconds, the calendar's ends" {
+  flock = flocks.read_rows(
+    samples.header + each(
+      "troll,-72.01,2.53,Antarctica/Troll,2027-10-20,16,",
+      "azores,37.74,-25.67,Atlantic/Azores,2027-10-20,24,24",
+      "sunset in the repeated hour,43,140,America/Chicago,2027-10-20,10,",
+      "monrovia,6.3,-10.8,Africa/Monrovia,1971-12-20,16,",
+      "first,1.87,-157.43,Pacific/Kiritimati,0000-01-02,24,24",
+      "last,1.87,-157.43,Pacific/Kiritimati,9999-12-01,24,24",
+    )
+  )[0].flock()
+  expect_file_follows(schedule.plan(flock, 30), flock)
 }
