@@ -13,6 +13,10 @@
 - **Which of two flocks with one name is the mistake?** Rule 7 wants the other one planned, but
   nothing says which that is, and a guess could give a barn another barn's schedule. So the name
   counts as a mistake in both, and both are refused.
+- **What if the sun rises or sets in the second pass of the hour that repeats when clocks go back?**
+  HHMM can't name that moment, so with no added light to slide, the timer switches in the first pass.
+  An early "on" breaks rules 1 and 2 for a day, and an early "off" breaks rule 3, though that takes a
+  sunset near midnight in autumn, and so a wrong time zone. The log warns of each such day.
 
 ## Rules that must always hold
 1. My hens' day is never more than fifteen minutes longer than it was seven days earlier, unless the
@@ -39,6 +43,8 @@
 - In the polar night, the light is centered on mean solar noon.
 - When the clocks go back, a switch that would fall in the second pass of the repeated hour is moved
   out of it, and the other switch moves with it. If there's no room for that, the log warns.
+- A time is written without its seconds. That matters only before 1972, when some clocks weren't a
+  whole number of minutes from UTC, and there each switch comes up to a minute early.
 - A flock has hit the weekly limit on each day that's lit for less than its target.
 - The log warns if mean solar noon on the start date is before 08:00 or from 16:00 on, which usually
   means a wrong time zone or sign of longitude. The flock is still planned.

@@ -12,6 +12,8 @@ pub type SeasonDays = Int where it >= 1, "must be at least 1"
 pub type Day { pub readonly start: Moment, pub readonly daylight: Span, pub readonly lights: Span }
   // The lights come on no later than sunrise, and go off no earlier than sunset.
   claim @lights.from <= @daylight.from and @daylight.to <= @lights.to
+  // It begins on a whole minute, since a timer has no seconds.
+  claim @start.micros() % 60_000_000 == 0
 
 pub fn Day.natural(self) -> Length { @daylight.length() }
 pub fn Day.lit(self) -> Length { @lights.length() }
@@ -175,10 +177,12 @@ fn lights_around(daylight: Span, lit: Length) -> Span {
 // When the clocks go back, an hour's times come twice, and a timer acts on the first. So HHMM can't
 // name a moment in the second pass: the lights would switch an hour early.
 pub fn Day.switches_at_repeated_time(self, clocks: Zone) -> Bool {
-  @lit() > 0 and [@lights.from, @lights.to].any(point => {
-    clocks.to_moment(@clock_at(point, clocks)) is :ambiguous(_, second)
-      and second == @moment_at(point)
-  })
+  @lit() > 0 and (is_repeat(@lights_on(), clocks) or is_repeat(@lights_off(), clocks))
+}
+
+// Returns whether the clocks have already shown the time that they show at this moment.
+fn is_repeat(moment: Moment, clocks: Zone) -> Bool {
+  clocks.to_moment(clocks.to_local(moment)) is :ambiguous(first, _) and first != moment
 }
 
 // Slides the lights as little as it can to keep both switches out of that second pass. If they have

@@ -1,5 +1,6 @@
 // Writes a flock's schedule as a CSV file, with times as the barn's clocks show them.
 import csv
+import time
 import zone { Zone }
 import ./minutes { per_hour }
 import ./schedule { Day }
@@ -30,6 +31,42 @@ pub fn format(days: [Day], clocks: Zone) -> Text {
 }
 
 fn row_for(day: Day, clocks: Zone) -> Row {
+  claim result.date == time.date_text(day.date(clocks))
+  claim result.natural == minutes.format_length(day.natural())
+  claim result.lit == minutes.format_length(day.lit())
+  claim (result.sunrise is none) == (day.sunrise() is none)
+  claim (result.sunset is none) == (day.sunset() is none)
+  claim if result.sunrise is some(text) {
+    is_time_of(text, day.clock_at(day.daylight.from, clocks))
+  }
+
+  claim if result.sunset is some(text) { is_time_of(text, day.clock_at(day.daylight.to, clocks)) }
+
+  // The clocks show the written "on" no later than sunrise.
+  claim if day.lit() > 0 and can_be_written(day.lights_on(), clocks) {
+    day.lights_on() <= day.moment_at(day.daylight.from)
+      and trips_timer(result.on_date, result.on, day.lights_on(), clocks)
+  }
+
+  // They show the written "off" no earlier than sunset.
+  claim if day.lit() > 0 and can_be_written(day.lights_off(), clocks) {
+    day.lights_off() >= day.moment_at(day.daylight.to)
+      and trips_timer(result.off_date, result.off, day.lights_off(), clocks)
+  }
+
+  // Nothing trips the timer before those moments, except on a day that the log warns of.
+  claim if not day.switches_at_repeated_time(clocks) and can_be_written(day.lights_on(), clocks) {
+    every t: Moment {
+      if trips_timer(result.on_date, result.on, t, clocks) { t >= day.lights_on() }
+    }
+  }
+
+  claim if not day.switches_at_repeated_time(clocks) and can_be_written(day.lights_off(), clocks) {
+    every t: Moment {
+      if trips_timer(result.off_date, result.off, t, clocks) { t >= day.lights_off() }
+    }
+  }
+
   var row = Row {
     date: "{day.date(clocks)}",
     sunrise: day.sunrise().map(point => hhmm(day.clock_at(point, clocks))),
@@ -40,17 +77,77 @@ fn row_for(day: Day, clocks: Zone) -> Row {
 
   // A timer could take the same time for on and off to mean all day, so a dark day has neither.
   if day.lit() > 0 {
-    on = day.clock_at(day.lights.from, clocks)
-    off = day.clock_at(day.lights.to, clocks)
-    row.on_date = "{on.date}"
-    row.on = hhmm(on)
-    row.off_date = "{off.date}"
-    row.off = hhmm(off)
+    (row.on_date, row.on) = switch_cells(day.lights_on(), clocks)
+    (row.off_date, row.off) = switch_cells(day.lights_off(), clocks)
   }
 
   row
 }
 
+// Returns the date and the time to write for a switch.
+fn switch_cells(moment: Moment, clocks: Zone) -> (Text, Text) {
+  claim if moment.micros() % 60_000_000 == 0 and can_be_written(moment, clocks) {
+    trips_timer(result.0, result.1, moment, clocks)
+  }
+
+  claim if moment.micros() % 60_000_000 == 0 and can_be_written(moment, clocks) {
+    every t: Moment {
+      if trips_timer(result.0, result.1, t, clocks) { clocks.shows(t, clocks.to_local(moment)) }
+    }
+  }
+
+  wall = clocks.to_local(moment)
+  proof time.date_text_round_trip(wall.date, "")
+  prove if moment.micros() % 60_000_000 == 0 and can_be_written(moment, clocks) {
+    clocks.shows(moment, wall) and wall.time.second == 0 and wall.time.ms == 0
+  } by {
+    shows_whole_minute(moment, clocks)
+  }
+
+  ("{wall.date}", hhmm(wall))
+}
+
+proof fn shows_whole_minute(t: Moment, clocks: Zone) {
+  require t.micros() % 60_000_000 == 0, can_be_written(t, clocks)
+
+  claim clocks.shows(t, clocks.to_local(t))
+  claim clocks.to_local(t).time.second == 0 and clocks.to_local(t).time.ms == 0
+
+  spec shown = t + 1s * clocks.offset_at(t).seconds
+  spec wall = clocks.to_local(t)
+  prove shown.micros() == t.micros() + 1_000_000 * clocks.offset_at(t).seconds
+  prove wall.date == time.date_of(shown)
+  time.date_round_trip_from_day((time.epoch_ms(shown) + 62_167_219_200_000) / 86_400_000 - 719_528)
+  prove -719_528 < time.epoch_day(wall.date) < 2_932_896
+  prove time.epoch_ms(shown) * 1000 == shown.micros()
+  prove shown.micros() % 60_000_000 == 0
+  prove wall.time.ms_since_midnight() * 1000
+    == shown.micros() - time.epoch_day(wall.date) * 86_400_000_000
+  prove wall.time.ms_since_midnight() % 60_000 == 0
+}
+
+// Whether the clocks show this written date and time at `t`.
+spec fn trips_timer(date_text: Text?, time_text: Text?, t: Moment, clocks: Zone) -> Bool {
+  date = time.parsed_date(date_text else "") else return false
+  minute = minutes.from_hhmm(time_text else "") else return false
+  t.micros() + clocks.offset_at(t).seconds * 1_000_000
+    == (time.epoch_day(date) * 1440 + minute) * 60_000_000
+}
+
+// HHMM can name `t` if the clocks are a whole number of minutes from UTC, as all have been since
+// 1972. The zone library promises nothing about the calendar's first and last years.
+spec fn can_be_written(t: Moment, clocks: Zone) -> Bool {
+  clocks.offset_at(t).seconds % 60 == 0
+    and time.min_millis <= t.ms() <= time.max_millis
+    and 0 < clocks.to_local(t).date.year < 9999
+}
+
+spec fn is_time_of(text: Str, wall: zone.LocalTime) -> Bool {
+  minutes.from_hhmm(text) == wall.time.hour * 60 + wall.time.minute
+}
+
 fn hhmm(wall: zone.LocalTime) -> Text {
+  claim is_time_of(result, wall)
+
   minutes.to_hhmm(wall.time.hour * per_hour + wall.time.minute)
 }
