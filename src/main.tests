@@ -1,6 +1,8 @@
 // These tests run the real main on a simulated machine.
+import csv
 import server/scenarios { CommandResult, check_concurrent, read_file, run_command, write_file }
-import ./samples { Barn, header }
+import ./minutes
+import ./samples { AnyFlock, Barn, header }
 
 // Runs a test's commands on a machine whose flocks.csv has these rows.
 fn with_flocks(rows: Str, scene: fn()) {
@@ -49,6 +51,84 @@ test "the log says who hit the weekly limit, and who had no sunrise" with scenar
       `info: planned days=365 target_reached="2027-09-17"`,
     ]
   })
+}
+
+// The cells of a saved row that the log is about.
+data SavedDay { date: Text, sunrise: Text, natural: Text, lit: Text }
+
+SavedDay is csv.Csv
+
+fn SavedDay.reaches(self, target: Int) -> Bool {
+  (minutes.parse_length(@lit) else panic("that's a length")) >= target
+}
+
+// A slow model of the log's lines about one event, given whether it happens on each day.
+fn stretch_lines(message: Str, saved: [SavedDay], happens: [Bool]) -> List<Text> {
+  var lines = List<Text>()
+  for first in 0..saved.size {
+    if not happens[first] or first > 0 and happens[first - 1] { continue }
+    days = happens[first..].find(false) else saved.size - first
+    lines.push(
+      "{message} from=\"{saved[first].date}\" to=\"{saved[first + days - 1].date}\" days={days}"
+    )
+  }
+
+  lines
+}
+
+// Returns what the log should say about a flock's season, going by its saved file. The file can't
+// show a repeated time, so those come from the plan, which timer_file.tests compares with a timer.
+fn season_lines(flock: flocks.Flock, file: Str) -> List<Text> {
+  saved = csv.decode<SavedDay>(file, ',')
+  limited = saved.map(day => not day.reaches(flock.goal.target))
+  dark = saved.map(day => day.sunrise == "" and day.natural == "0:00")
+  bright = saved.map(day => day.sunrise == "" and day.natural != "0:00")
+  repeated = schedule.plan(flock, saved.size).map(day => day.switches_at_repeated_time(flock.zone))
+  reached = limited.find(false).map(i => "\"{saved[i].date}\"") else "never"
+  repeat_warning = "warn: the clocks go back, and a switch is at the second of two equal times"
+  stretch_lines("info: hit the weekly limit", saved, limited)
+    + stretch_lines("warn: no sunrise: polar night", saved, dark)
+    + stretch_lines("warn: no sunrise: midnight sun", saved, bright)
+    + stretch_lines(repeat_warning, saved, repeated)
+    + ["info: planned days={saved.size} target_reached={reached}"]
+}
+
+// Plans these rows together, and compares each flock's file with its plan, and its log with its
+// file.
+fn expect_log_matches_files(rows: Str, days: Int) {
+  with_flocks(rows, () => {
+    run = run_command("flocks.csv out --days {days}")
+    expect run.exit_code == 0
+    listed = flocks.read_rows(header + rows).map(row => row.flock())
+    expect listed.sum(flock => lines_of(flock.name, run.stderr).size) == run.stderr.lines().size
+    for flock in listed {
+      file = read_file("out/{flock.name}.csv") else panic("{flock.name} has no file")
+      expect file == timer_file.format(schedule.plan(flock, days), flock.zone)
+
+      // The warnings about a flock's details name no days, and have their own test.
+      expect lines_of(flock.name, run.stderr).filter(line => line.contains(" days="))
+        == season_lines(flock, file)
+    }
+  })
+}
+
+type FewFlocks = List<AnyFlock> where 1 <= it.size <= 3
+type UpToTwoYears = Int where 1 <= it <= 731
+
+test "the log's stretches are those in the saved files" (few: FewFlocks, days: UpToTwoYears)
+    with scenarios {
+  expect_log_matches_files(List.filled_by(few.size, i => few[i].row("barn-{i}")).join(""), days)
+}
+
+test "also where a season starts or ends in one, has several, or has one of a day" with scenarios {
+  var rows = "azores,37.74,-25.67,Atlantic/Azores,2027-10-31,24,24\n"
+  for latitude in ["-90", "-77.8", "65.7", "65.73", "67.39", "67.4", "78.2", "89.9"] {
+    for month in ["01", "06", "12"] {
+      rows.add("at {latitude} in {month},{latitude},15,Europe/Oslo,2027-{month}-15,23:30,\n")
+    }
+  }
+
+  expect_log_matches_files(rows, each(1, 731))
 }
 
 test "it says when the season is too short for the target" with scenarios {

@@ -25,9 +25,24 @@ fn Event.happens_on(self, day: Day, flock: Flock) -> Bool {
 // Days in a row, by their positions in the season.
 data Stretch { first: Size, last: Size }
 
+spec fn includes(found: [Stretch], position: Int) -> Bool {
+  any stretch in found { stretch.first <= position <= stretch.last }
+}
+
 fn stretches(days: [Day], is_wanted: fn(Day) -> Bool) -> List<Stretch> {
+  // The stretches have every wanted day, and no other.
+  claim every i in 0..days.size { is_wanted(days[i]) == includes(result, i) }
+
+  // They're in order and inside the season, and none touches the next.
+  claim every stretch in result { stretch.first <= stretch.last < days.size }
+  claim every k in 1..result.size { result[k - 1].last + 1 < result[k].first }
+
   var found = List<Stretch>()
   for i, day in days {
+    invariant every j in 0..i { is_wanted(days[j]) == includes(found, j) }
+    invariant every stretch in found { stretch.first <= stretch.last < i }
+    invariant every k in 1..found.size { found[k - 1].last + 1 < found[k].first }
+
     if not is_wanted(day) { continue }
     if edit found.last() is some(latest) and latest.last == i - 1 {
       latest.last = i
