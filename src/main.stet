@@ -27,6 +27,9 @@ const could_not_start: u8 = 2
 // The flock's schedule would have been saved over the list of flocks.
 data WouldReplaceList {}
 
+// Only `plan_and_log` logs, and it tags each line. The other two say why a run can't start.
+claim never uses Log except [plan_and_log, cli.report, io.report]
+
 fn main() -> u8 {
   options = cli.read<Options>("coop-lights") catch e { return cli.report(e) }
   rows = prepare(options) catch e {
@@ -48,6 +51,8 @@ fn prepare(options: Options) -> List<flocks.Row> {
 
 // Returns whether the flock's schedule was saved. This mustn't fail, or it would cancel the others.
 fn plan_and_log(row: flocks.Row, options: Options) -> Bool {
+  claim succeeds
+
   with Log = logging.ExtraFields { fields: [("flock", "{row.name()}")] } {
     plan_and_save(row.flock(), options) catch e {
       reason: LogLine = match e {
@@ -67,6 +72,17 @@ fn plan_and_log(row: flocks.Row, options: Options) -> Bool {
 }
 
 fn plan_and_save(flock: flocks.Flock, options: Options) {
+  // What's saved is this flock's own plan, on its own clocks, and the log describes that plan.
+  claim before io.save(_, text, _) {
+    text == timer_file.format(schedule.plan(flock, options.days), flock.zone)
+  }
+
+  claim before report.log_season(_, days) {
+    io.save returned _ and days == schedule.plan(flock, options.days)
+  }
+
+  claim if succeeds { io.save returned _ and report.log_season returned _ }
+
   file: Path = "{options.folder.path()}/{flock.name}.csv"
   if io.is_same_file(file, options.list.path()) { fail WouldReplaceList {} }
   days = schedule.plan(flock, options.days)
