@@ -10,6 +10,9 @@
   never allows more than the target, so the day drops to the target on the start date.
 - **Is the midnight sun a day with no sunrise?** It's counted as one, like the polar night. The log
   says which of the two it was.
+- **Which gives way when rules 1 and 4 can't both hold?** Between 65 and 66 degrees north or south, a
+  natural day of over 22 hours can outrun the weekly limit until midsummer, and then shrink. Holding
+  it would break the limit, which is the spec's own rule, so the lit day dips for a few days.
 - **Which of two flocks with one name is the mistake?** Rule 7 wants the other one planned, but
   nothing says which that is, and a guess could give a barn another barn's schedule. So the name
   counts as a mistake in both, and both are refused.

@@ -1,4 +1,4 @@
-import ./samples { Barn }
+import ./samples { AnyFlock, Barn }
 
 test "the extra light is split between morning and evening" {
   expect lights_around(Span { from: 400, to: 1000 }, 661) == Span { from: 370, to: 1031 }
@@ -56,12 +56,45 @@ test "the day never shrinks below the target, and in the end reaches it" (
   expect_no_day_shrinks(Flock { ..flock, start, goal })
 }
 
-test "nor does it at any latitude, whenever the season starts" {
+test "nor does it at every third degree of latitude, whenever the season starts" {
   flock = Barn.madison.flock("2027-{each(1..=12).zero_pad(2)}-15", "24")
   for latitude in -90..=90 by 3 {
     expect_no_day_shrinks(Flock {
       ..flock,
       place: sun.Place { latitude: F64(latitude), longitude: 0.0 },
     })
+  }
+}
+
+// Just short of the midnight sun, the natural day grows faster than the limit until midsummer, and
+// then shrinks at once. Holding it would break the weekly limit, so rule 4 of NOTES.md gives way.
+test "just short of the midnight sun, the weekly limit shortens a day after midsummer" {
+  row = "a,65.7,22,Europe/Stockholm,2027-06-10,23:36,"
+  days = plan(flocks.read_rows(samples.header + row)[0].flock(), 17)
+  expect days[11..].map(day => minutes.format_length(day.lit()))
+    == ["23:36", "23:35", "23:32", "23:34", "23:36", "23:36"]
+}
+
+fn expect_shrinks_only_beside_midnight_sun(flock: Flock) {
+  days = plan(flock, 400)
+  for i in 1..days.size {
+    lit = days[i].lit()
+    is_forced = 65.0 < flock.place.latitude.abs() < 66.0
+      and lit > 22 * 60
+      and (i < 7 or lit >= days[i - 7].lit() + 15)
+    expect lit >= min(days[i - 1].lit(), flock.goal.target) or is_forced
+  }
+}
+
+test "no other flock's day shrinks below its target" (any_flock: AnyFlock) {
+  expect_shrinks_only_beside_midnight_sun(any_flock.flock())
+}
+
+test "even close to those latitudes" {
+  flock = Barn.madison.flock("2027-{each("01", "06", "12")}-11", "24")
+  hemisphere = each(-1.0, 1.0)
+  for twentieths in 64 * 20..=67 * 20 {
+    place = sun.Place { latitude: hemisphere * F64(twentieths) / 20.0, longitude: 0.0 }
+    expect_shrinks_only_beside_midnight_sun(Flock { ..flock, place })
   }
 }
