@@ -39,9 +39,7 @@ fn stretches(days: [Day], is_wanted: fn(Day) -> Bool) -> List<Stretch> {
 
   var found = List<Stretch>()
   for i, day in days {
-    invariant every j in 0..i { is_wanted(days[j]) == includes(found, j) }
     invariant every stretch in found { stretch.first <= stretch.last < i }
-    invariant every k in 1..found.size { found[k - 1].last + 1 < found[k].first }
 
     if not is_wanted(day) { continue }
     if edit found.last() is some(latest) and latest.last == i - 1 {

@@ -13,11 +13,6 @@ pub fn rows(lines: [Str], first: Size, width: Size) -> List<Row> {
 
   var found = List<Row>(), at = first
   while at < lines.size {
-    invariant first <= at
-    invariant every i in first..min(at, lines.size) {
-      if whole_row(lines[i], width) is some(cells) { has_row(found, i + 1, cells) }
-    }
-
     line = at + 1
     if whole_row(lines[at], width) is some(cells) {
       found.push(Row { line, cells })

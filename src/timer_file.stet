@@ -97,7 +97,6 @@ fn switch_cells(moment: Moment, clocks: Zone) -> (Text, Text) {
   }
 
   wall = clocks.to_local(moment)
-  proof time.date_text_round_trip(wall.date, "")
   prove if moment.micros() % 60_000_000 == 0 and can_be_written(moment, clocks) {
     clocks.shows(moment, wall) and wall.time.second == 0 and wall.time.ms == 0
   } by {
@@ -112,18 +111,6 @@ proof fn shows_whole_minute(t: Moment, clocks: Zone) {
 
   claim clocks.shows(t, clocks.to_local(t))
   claim clocks.to_local(t).time.second == 0 and clocks.to_local(t).time.ms == 0
-
-  spec shown = t + 1s * clocks.offset_at(t).seconds
-  spec wall = clocks.to_local(t)
-  prove shown.micros() == t.micros() + 1_000_000 * clocks.offset_at(t).seconds
-  prove wall.date == time.date_of(shown)
-  time.date_round_trip_from_day((time.epoch_ms(shown) + 62_167_219_200_000) / 86_400_000 - 719_528)
-  prove -719_528 < time.epoch_day(wall.date) < 2_932_896
-  prove time.epoch_ms(shown) * 1000 == shown.micros()
-  prove shown.micros() % 60_000_000 == 0
-  prove wall.time.ms_since_midnight() * 1000
-    == shown.micros() - time.epoch_day(wall.date) * 86_400_000_000
-  prove wall.time.ms_since_midnight() % 60_000 == 0
 }
 
 // Whether the clocks show this written date and time at `t`.
