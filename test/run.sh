@@ -42,3 +42,17 @@ if grep -Ev "$whole_line" log; then fail "those lines aren't whole and tagged"; 
 STET_CORES=1 "$PROGRAM" flocks.csv alone > summary 2> log-alone
 diff -r out alone
 [ "$(sort log)" = "$(sort log-alone)" ] || fail "the logs differ"
+
+# Broken rows between the flocks change none of their schedules, and each gets a line in the log.
+LC_ALL=C awk '
+  NR > 1 && NR % 3 == 0 { print "short-" NR ",43,-89,UTC,2027-09-01,16" }
+  NR > 1 && NR % 3 == 1 { print "\"open-" NR ",43,-89,UTC,2027-09-01,16," }
+  NR > 1 && NR % 3 == 2 { print "H\370ns-" NR ",43,-89,UTC,2027-09-01,16," }
+  { print }
+' flocks.csv > mixed.csv
+status=0
+"$PROGRAM" mixed.csv mixed > summary 2> log-mixed || status=$?
+[ "$status" -eq 1 ] || fail "broken rows gave exit code $status"
+[ "$(cat summary)" = "planned 900 of 1,800 flocks" ] || fail "wrong summary: $(cat summary)"
+[ "$(grep -c '^error: not planned' log-mixed)" -eq 900 ] || fail "some broken rows aren't in the log"
+diff -r out mixed
