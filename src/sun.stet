@@ -67,6 +67,9 @@ pub fn Place.daylight(self, day: Int) -> Span {
 
 // Returns the point within six hours of noon at which the sun is highest, if it's up then.
 fn Place.sunny_peak(self, first_minute: Int) -> Point? {
+  // The peak is at most about a tenth of a degree above noon's sun, so most dark days need no
+  // search.
+  if @sine_of_altitude(first_minute + noon) < (horizon - 0.5).to_radians().sin() { return none }
   var early: Point = noon - 6 * per_hour, late: Point = noon + 6 * per_hour
   while early < late {
     middle = (early + late) / 2
