@@ -46,22 +46,51 @@ its clocks. NOTES.md has the open questions and the finer rules.
 
 ## What's proved
 
-For every flock that's planned, given the sunrises and sunsets that the program computes:
+**The plan.** For every flock that's planned, given the sunrises and sunsets that the program computes:
 
 - A day is lit for at most fifteen minutes longer than the day a week before, or else for just its
   natural length. The first week is compared with the daylight or current lighting before the start.
 - A day is lit for no longer than the target, or else for just its natural length.
 - The lights are on for one unbroken span, from no later than sunrise to no earlier than sunset.
+- The first day has the first mean solar noon since the start date began. Each later day starts 24
+  hours after the last, and its lights don't come on until the last day's have gone off.
+- The start date is lit for its natural length, or for the current lighting, up to the target, if
+  that's longer. The first week's fifteen minutes are spread evenly over its days, except where the
+  sun, the target or the weekly limit sets the length.
 - After the first week, each day gains the full fifteen minutes on the week before, or is at least at
   the target. No day is shorter than the current lighting, unless the target is.
 
-It's also proved that every minute of the day reads back the same from its HHMM text.
+**The file.** What's saved for a flock is its own plan, on its own clocks, and these proofs go as far as
+the cells of each row:
+
+- Every minute of the day reads back the same from its HHMM text.
+- `date`, `sunrise` and `sunset` are what the barn's clocks show at the plan's noon, sunrise and sunset.
+- The clocks show `on_date` and `on` at the planned moment, no later than sunrise, and `off_date` and
+  `off` at the planned moment, no earlier than sunset. They don't show either one earlier, unless a
+  switch that day is in the second pass of a repeated hour. This covers the years 1 to 9998, on clocks
+  that are a whole number of minutes from UTC, as all have been since 1972.
+
+**The list and the log.**
+
+- A line of the list that's a valid CSV row by itself, with the right number of cells, is split out as
+  that row, whatever is on the other lines.
+- A flock that's refused, or can't be saved, doesn't fail the run for the others. That doesn't rule
+  out a panic, which would.
+- A season is logged only once it's saved, and from the same plan. Given the days on which something
+  happens, its stretches have all of those days and no others, and none is split in two.
 
 ## What's only tested
 
-- Sunrise and sunset, against well-known times, and against NOAA's formulas from 1970 to 2100, from
-  pole to pole.
-- Turning the plan into local dates and times in the file, by replaying it as a timer would.
-- That a day is never shorter than the one before, except as daylight shrinks toward the target.
-- Reading the list, the log and its tags, and that one flock's mistake doesn't stop the rest.
-- That a crash leaves each schedule whole. test/run.sh also plans 900 flocks with the built program.
+- Sunrise and sunset, against well-known times, against NOAA's formulas from 1970 to 2100, from pole
+  to pole, and against a look at every minute of the day. So is when mean solar noon is at a longitude.
+- Joining the cells into CSV, and the text of `natural` and `lit`. Every column of the file is replayed
+  as a timer would, for generated places, time zones and goals, with start dates from 1970 to 2150.
+- That a switch is moved out of a repeated hour, and that the log warns on the days that it isn't.
+- That a day is never shorter than the one before, except as daylight shrinks toward the target, or
+  where the weekly limit forces it, just short of the midnight sun. NOTES.md explains that.
+- Which days the log counts as at the weekly limit or without a sunrise, and its dates and tags. It's
+  compared with the saved files of generated flocks.
+- Reading the header, cells with line breaks, and the values in a row. So is that one flock's mistake
+  leaves the others' schedules as they'd be without it, unless it gives two flocks one name.
+- That a crash leaves each schedule whole. test/run.sh also plans 900 flocks with the built program,
+  alone and among 900 broken rows.
