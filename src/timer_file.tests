@@ -46,6 +46,15 @@ test "lights that would come on in the repeated hour slide to its nearer end" {
     .ends_with(",17:00,2027-10-31,0359,2027-10-31,1959")
 }
 
+test "lights that have no other way out of it come on before solar midnight" {
+  // Alaska's clocks go back from 02:00 to 01:00, which is when this barn's solar day begins.
+  anchorage = "anchorage,61.22,-149.9,America/Anchorage,2027-11-06,23:30,23:30"
+  expect rows(flocks.read_rows(samples.header + anchorage)[0].flock(), 2) == [
+    "2027-11-06,0941,1745,8:04,23:30,2027-11-06,0200,2027-11-07,0130",
+    "2027-11-07,0844,1642,7:58,23:30,2027-11-07,0159,2027-11-08,0029",
+  ]
+}
+
 // Does what a timer would with a date and a time: it acts when the clock first shows them.
 fn when_timer_acts(date: Str, time_text: Str, clocks: Zone) -> Moment {
   wall = zone.parse("%Y-%m-%d %H%M", "{date} {time_text}") else panic("that isn't a date and time")
