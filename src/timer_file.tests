@@ -1,5 +1,7 @@
 import ./flocks { Flock }
+import ./ramp
 import ./samples { AnyFlock, Barn }
+import ./sun
 
 fn rows(flock: Flock, days: Int) -> List<Text> {
   format(schedule.plan(flock, days), flock.zone).lines()[1..].map(line => "{line}")
@@ -165,4 +167,40 @@ test "and in the odd cases: no room to slide, clocks with odd seconds, the calen
     )
   )[0].flock()
   expect_file_follows(schedule.plan(flock, 30), flock)
+}
+
+// An "off" that reaches the timer after the next day's "on" would leave that day without lights.
+// It's excused only if the sun alone is up for so long that there's too little light to slide.
+fn expect_switches_in_order(flock: Flock, days: Int) {
+  var latest: Moment? = none
+  for row in csv.rows(format(schedule.plan(flock, days), flock.zone), ',')[1..] {
+    [_, _, _, natural, _, on_date, on, off_date, off] = row else panic("a row has nine cells")
+    if on.is_empty() { continue }
+    daylight = minutes.parse_length(natural) else panic("that's a length")
+    if latest is some(last_off) and daylight <= 20 * 60 {
+      expect last_off <= when_timer_acts(on_date, on, flock.zone)
+    }
+
+    latest = when_timer_acts(off_date, off, flock.zone)
+  }
+}
+
+test "a timer gets each day's off before the next day's on, wherever solar midnight falls" {
+  // These clocks go back on the season's third day, by an hour, half an hour or two hours.
+  (clocks, start) = each(
+    ("America/Anchorage", "2027-11-05"),
+    ("America/Havana", "2027-11-05"),
+    ("America/Santiago", "2027-04-02"),
+    ("Australia/Lord_Howe", "2027-04-02"),
+    ("Antarctica/Troll", "2027-10-29"),
+  )
+  flock = flocks.read_rows("{samples.header}a,0,0,{clocks},{start},24,24")[0].flock()
+  latitude = each(-72.0, -33.0, 61.0)
+  for longitude in -180..=180 {
+    for length in 22 * 60..=24 * 60 by 10 {
+      place = sun.Place { latitude, longitude: F64(longitude) }
+      goal = ramp.Goal { target: length, current: length }
+      expect_switches_in_order(Flock { ..flock, place, goal }, 4)
+    }
+  }
 }
