@@ -40,12 +40,14 @@
 - The extra light is split evenly between morning and evening, and an odd minute goes to the evening.
 - Sunrise and sunset are when the sun's upper edge is on a flat, sea-level horizon. Sunrise is rounded
   down to a minute and sunset up.
-- A day runs from one mean solar midnight to the next, and its lights stay inside it. Light that
-  doesn't fit at one end goes to the other. If the sun is up as a day begins, the day has no sunrise,
-  even if the sun then dips for a few minutes.
+- A day runs from one mean solar midnight to the next, and its lights stay inside it unless the clocks
+  go back. Light that doesn't fit at one end goes to the other. If the sun is up as a day begins, the
+  day has no sunrise, even if the sun then dips for a few minutes.
 - In the polar night, the light is centered on mean solar noon.
 - When the clocks go back, a switch that would fall in the second pass of the repeated hour is moved
-  out of it, and the other switch moves with it. If there's no room for that, the log warns.
+  out of it, and the other switch moves with it. That can bring the lights on before the day begins,
+  but never before the last day's go off. If there's no room for that, the log warns.
+- Where one day's "off" and the next day's "on" are the same moment, the lights are meant to stay on.
 - A time is written without its seconds. That matters only before 1972, when some clocks weren't a
   whole number of minutes from UTC, and there each switch comes up to a minute early.
 - A flock has hit the weekly limit on each day that's lit for less than its target.

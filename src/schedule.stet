@@ -8,18 +8,35 @@ import ./sun { Point, Span }
 
 pub type SeasonDays = Int where it >= 1, "must be at least 1"
 
+// How many minutes later the lights are moved, to keep a switch out of a repeated hour.
+type Slide = Int where -per_day <= it <= per_day
+
 // One solar day. The lights are on for a single span, so they leave no gap.
-pub type Day { pub readonly start: Moment, pub readonly daylight: Span, pub readonly lights: Span }
+pub type Day {
+  pub readonly start: Moment,
+  pub readonly daylight: Span,
+  lights: Span,
+  slide: Slide = 0,
+}
   // The lights come on no later than sunrise, and go off no earlier than sunset.
-  claim @lights.from <= @daylight.from and @daylight.to <= @lights.to
+  claim @lights.from + @slide <= @daylight.from and @daylight.to <= @lights.to + @slide
+  // They're off by the day's end, so the next day's lights can come on as soon as it begins.
+  claim @lights.to + @slide <= per_day
   // It begins on a whole minute, since a timer has no seconds.
   claim @start.micros() % 60_000_000 == 0
 
 pub fn Day.natural(self) -> Length { @daylight.length() }
 pub fn Day.lit(self) -> Length { @lights.length() }
 pub fn Day.moment_at(self, point: Point) -> Moment { @start + 1m * point }
-pub fn Day.lights_on(self) -> Moment { @moment_at(@lights.from) }
-pub fn Day.lights_off(self) -> Moment { @moment_at(@lights.to) }
+pub fn Day.lights_on(self) -> Moment { @moment_at(@lights.from) + 1m * @slide }
+pub fn Day.lights_off(self) -> Moment { @moment_at(@lights.to) + 1m * @slide }
+
+// However the lights slide, they're on for the day's lit length.
+pub proof fn lights_last_the_lit_length(day: Day) {
+  require time.min_millis <= day.start.ms() <= time.max_millis  // The years 0 to 9999.
+
+  claim day.lights_off() - day.lights_on() == 1m * day.lit()
+}
 
 pub fn Day.clock_at(self, point: Point, clocks: Zone) -> LocalTime {
   clocks.to_local(@moment_at(point))
@@ -129,15 +146,13 @@ pub fn plan(flock: Flock, days: SeasonDays) -> List<Day> {
     lit[week + i] == max(daylight[week + i].length(), min(flock.goal.target, allowed))
   }
 
-  List.filled_by(days, i => {
-    day = Day {
-      start: flock.place.start_of_day(first + i),
-      daylight: daylight[week + i],
-      lights: lights_around(daylight[week + i], lit[week + i]),
-    }
-
-    day.avoiding_repeated_times(flock.zone)
+  season = List.filled_by(days, i => Day {
+    start: flock.place.start_of_day(first + i),
+    daylight: daylight[week + i],
+    lights: lights_around(daylight[week + i], lit[week + i]),
   })
+
+  avoid_repeated_times(season, flock.zone)
 }
 
 // How long the flock was lit on a day before its season. Day -1 is the eve of the start date.
@@ -185,25 +200,52 @@ fn is_repeat(moment: Moment, clocks: Zone) -> Bool {
   clocks.to_moment(clocks.to_local(moment)) is :ambiguous(first, _) and first != moment
 }
 
+// A day's lights may slide back into the day before, as far as the moment that its lights go off.
+// Otherwise an "on" could be stuck in the second pass, and reach the timer before that "off".
+fn avoid_repeated_times(season: [Day], clocks: Zone) -> List<Day> {
+  proved require every day in season { day.slide == 0 }
+  proved require every i in 1..season.size { season[i].start - season[i - 1].start == 24h }
+
+  claim result.size == season.size
+  claim every i in 0..season.size { is_same_but_for_slide(result[i], season[i]) }
+  claim every i in 1..season.size { result[i - 1].lights_off() <= result[i].lights_on() }
+
+  var slid = List<Day>()
+  for day in season {
+    earliest = slid.last()?.lights_off() else day.start
+    slid.push(day.avoiding_repeated_times(earliest, clocks))
+  }
+
+  slid
+}
+
+spec fn is_same_but_for_slide(a: Day, b: Day) -> Bool {
+  a.start == b.start and a.daylight == b.daylight and a.lights == b.lights
+}
+
 // Slides the lights as little as it can to keep both switches out of that second pass. If they have
 // no room to slide, they stay where they are, and the log warns of it.
-fn Day.avoiding_repeated_times(self, clocks: Zone) -> Day {
-  claim result.start == @start and result.daylight == @daylight and result.lit() == @lit()
+fn Day.avoiding_repeated_times(self, earliest: Moment, clocks: Zone) -> Day {
+  claim is_same_but_for_slide(result, self)
+  claim if @lights_on() >= earliest { result.lights_on() >= earliest }
 
   if not @switches_at_repeated_time(clocks) { return self }
   for distance in 1..per_day {
-    for shift in [distance, -distance] {
-      if @slid_by(shift) is some(day) and not day.switches_at_repeated_time(clocks) { return day }
+    for slide in [distance, -distance] {
+      day = @slid_by(slide) else continue
+      if day.lights_on() >= earliest and not day.switches_at_repeated_time(clocks) { return day }
     }
   }
 
   self
 }
 
-// Returns none if the lights would leave the solar day, or no longer cover the daylight.
-fn Day.slid_by(self, shift: Int) -> Day? {
-  from = try Point.of(@lights.from + shift)
-  to = try Point.of(@lights.to + shift)
-  if from > @daylight.from or to < @daylight.to { return none }
-  Day { ..self, lights: Span { from, to } }
+// Returns none if the lights would run past the solar day, or no longer cover the daylight.
+fn Day.slid_by(self, slide: Slide) -> Day? {
+  (from, to) = (@lights.from + slide, @lights.to + slide)
+  if from <= @daylight.from and @daylight.to <= to <= per_day {
+    Day { ..self, slide }
+  } else {
+    none
+  }
 }

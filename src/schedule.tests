@@ -40,7 +40,7 @@ fn expect_no_day_shrinks(flock: Flock) {
   days = plan(flock, 700)
   for i in 1..days.size {
     expect days[i].lit() >= min(days[i - 1].lit(), flock.goal.target)
-    expect days[i].moment_at(days[i].lights.from) >= days[i - 1].moment_at(days[i - 1].lights.to)
+    expect days[i].lights_on() >= days[i - 1].lights_off()
   }
 
   expect days[699].lit() >= flock.goal.target
