@@ -116,3 +116,10 @@ test "unless a slip turns one flock's name into another's" {
   slips_by_row.push([Slip { at: 5, removed: 1, typed: :nothing }])  // barn-10-a becomes barn-0-a.
   expect_others_are_read(slips_by_row)
 }
+
+test "two ditto marks don't hide the second flock in the first one's note" {
+  rest = ",0,0,UTC,2027-09-01,16,,"
+  rows = read_rows("{header.trim()},notes\na{rest}old barn\nb{rest}\"\nc{rest}\"\nd{rest}\n")
+  expect rows.map(row => row.name()) == ["a", "b", "c", "d"]
+  expect rows[each(1, 2)].flock() fails BrokenRow { flaw: :unclosed_quote }
+}
