@@ -123,3 +123,35 @@ test "two ditto marks don't hide the second flock in the first one's note" {
   expect rows.map(row => row.name()) == ["a", "b", "c", "d"]
   expect rows[each(1, 2)].flock() fails BrokenRow { flaw: :unclosed_quote }
 }
+
+// What someone might type in a column of notes.
+table Note     | cell: Str          | is_valid: Bool {
+  plain        | "old barn"         | true
+  quoted       | "\"a, \"\"b\"\"\"" | true
+  two_lines    | "\"a, b\nc, d\""   | true
+  break_first  | "\"\nnote\""       | true
+  break_last   | "\"note\n\""       | true
+  comma_first  | "\",\nnote\""      | true
+  ditto        | "\""               | false
+  never_closed | "\"note"           | false
+  inches       | "pipe 5\""         | false
+}
+
+fn with_cell(row: Str, column: Int, cell: Str) -> Text {
+  var cells = row.split(',').map(old_cell => "{old_cell}")
+  cells.insert(column, cell)
+  "{cells.join(",")}\n"
+}
+
+test "whatever the notes, each flock has its own row, refused only for its own mistake" {
+  column = each(0..=7)
+  name = each("barn", "\"barn\"")
+  notes = [each(Note.all), each(Note.all), each(Note.all)]
+  var text = with_cell(header.trim(), column, "notes"), expected = List<(Int, Bool)>()
+  for note in notes {
+    expected.push((text.lines().size + 1, note.is_valid))
+    text.add(with_cell("{name},43,-89,UTC,2027-09-01,16,", column, note.cell))
+  }
+
+  expect read_rows(text).map(row => (row.line, row.flaw is none)) == expected
+}
