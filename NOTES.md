@@ -59,5 +59,6 @@
   ignored. A missing column, or a header that isn't valid CSV, stops the whole run.
 - A row with too few or too many cells, or with a stray quote, is refused, and the log guesses its
   name. A quoted cell may have line breaks, but a line that's a whole row by itself is read as one.
+  Two lines that would each be a row without their quote are two rows, and both are refused.
 - A season, with a spare day at each end, has to fit in the years 0000 to 9999.
 - A schedule is never saved over the list of flocks.

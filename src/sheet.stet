@@ -35,7 +35,8 @@ spec fn has_row(found: [Row], line: Int, cells: [Text]) -> Bool {
 }
 
 // A quoted cell may have line breaks, so this returns the position after the line that closes a
-// quote that `lines[at]` leaves open. A quote that would take in a whole row is a stray one.
+// quote that `lines[at]` leaves open. A quote that would take in a whole row is a stray one, and so
+// are two that would make one row out of two.
 fn end_of_quote(lines: [Str], at: Size, width: Size) -> Size? {
   claim if result is some(end) {
     at < end <= lines.size and every i in at + 1..end { whole_row(lines[i], width) is none }
@@ -44,13 +45,24 @@ fn end_of_quote(lines: [Str], at: Size, width: Size) -> Size? {
   if not has_unpaired_quote(lines[at]) { return none }
   for next in at + 1..lines.size {
     if whole_row(lines[next], width) is not none { return none }
-    if has_unpaired_quote(lines[next]) { return next + 1 }
+    if not has_unpaired_quote(lines[next]) { continue }
+    are_two_rows =
+      is_row_but_for_a_quote(lines[at], width) and is_row_but_for_a_quote(lines[next], width)
+    return if are_two_rows { none } else { next + 1 }
   }
 
   none
 }
 
 fn has_unpaired_quote(line: Str) -> Bool { line.count("\"") % 2 == 1 }
+
+fn is_row_but_for_a_quote(line: Str, width: Size) -> Bool {
+  for at, byte in line.bytes {
+    if byte == '"' and whole_row(line[..at] + line[at + 1..], width) is not none { return true }
+  }
+
+  false
+}
 
 // Returns the cells, if the text is one row of valid CSV with the right number of them.
 fn whole_row(text: Str, width: Size) -> List<Text>? {
