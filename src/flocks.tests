@@ -155,3 +155,24 @@ test "whatever the notes, each flock has its own row, refused only for its own m
 
   expect read_rows(text).map(row => (row.line, row.flaw is none)) == expected
 }
+
+test "columns that aren't used may share a heading" {
+  rows = read_rows("{header.trim()},Notes,notes\na,0,0,UTC,2027-09-01,16,,old,barn\n")
+  expect rows.map(row => row.flock().name) == ["a"]
+}
+
+test "an empty row may come before the header" {
+  rows = read_rows("{each(",,,,,,", " ")}\n{header}a,0,0,UTC,2027-09-01,16,\n")
+  expect rows.map(row => (row.line, row.flock().name)) == [(3, "a")]
+}
+
+test "spaces are ignored around a quoted cell too" {
+  flock = read_flock(` "Hill, east" , 43, -89, "America/Chicago", 2027-09-01, 16, `)
+  expect (flock.name, flock.zone.name()) == ("Hill, east", "America/Chicago")
+}
+
+test "and so are the no-break spaces that come with text from a web page" {
+  expect read_flock("Hill\u{a0},0,0,UTC,2027-09-01,16,").name == "Hill"
+  expect read_flock("a,43\u{a0},0,UTC,2027-09-01,16,").place.latitude == 43.0
+  expect read_flock("\u{a0},0,0,UTC,2027-09-01,16,") fails Mistake.name
+}
