@@ -176,3 +176,62 @@ test "and so are the no-break spaces that come with text from a web page" {
   expect read_flock("a,43\u{a0},0,UTC,2027-09-01,16,").place.latitude == 43.0
   expect read_flock("\u{a0},0,0,UTC,2027-09-01,16,") fails Mistake.name
 }
+
+// The ways in which two lists can differ and still mean the same.
+data Layout {
+  columns: List<ExtraColumn>,
+  first_column: u8,
+  is_upper_case: Bool,
+  is_quoted: Bool,
+  before: Padding,
+  after: Padding,
+  empty_rows: List<EmptyRow>,
+}
+
+type ExtraColumn = notes | owner | unnamed
+
+table Padding | text: Str {
+  nothing     | ""
+  space       | " "
+  tab         | "\t"
+  no_break    | "\u{a0}"
+}
+
+data EmptyRow { commas: u8, padding: Padding }
+
+// The empty rows come before every row. A no-break space goes inside quotes, as a spreadsheet would
+// save it.
+fn Layout.write(self, cells: [Text]) -> Text {
+  var text = ""
+  for row in @empty_rows { text.add("{row.padding.text}{",".repeat(row.commas)}\n") }
+  first = Int(@first_column) % cells.size
+  written = (cells[first..] + cells[..first]).map(cell => {
+    padded = "{@before.text}{cell}{@after.text}"
+    if not @is_quoted {
+      padded
+    } else if @before is :no_break or @after is :no_break {
+      "\"{padded}\""
+    } else {
+      "{@before.text}\"{cell}\"{@after.text}"
+    }
+  })
+
+  "{text}{written.join(",")}\n"
+}
+
+test "a list means the same in any layout" (layout: Layout) {
+  headings = header.trim().split(',').map(name => "{name}")
+    + layout.columns.map(column => if column is :unnamed { "" } else { "{column.name}" })
+  plain_row = "Hill Barn,43.07,-89.4,America/Chicago,2027-09-01,16:00,14:30"
+  cells = plain_row.split(',').map(cell => "{cell}") + layout.columns.map(_ => "x")
+  text = layout.write(headings.map(name => if layout.is_upper_case {
+    name.upper_ascii()
+  } else {
+    name
+  })) + layout.write(cells)
+
+  rows = read_rows(text)
+  expect rows.map(row => row.line) == [text.lines().size]
+  expect rows[0].cells == read_rows(header + plain_row)[0].cells
+  expect rows[0].flock().name == "Hill Barn"
+}
