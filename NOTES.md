@@ -56,7 +56,8 @@
 - A flock's name can't be empty, begin with a dot, or have a slash, a backslash or a control character.
   It has to be UTF-8. Flocks whose names differ only in case are all refused.
 - Columns may come in any order and any case. Other columns, empty rows and spaces around a cell are
-  ignored. A missing column, or a header that isn't valid CSV, stops the whole run.
+  ignored. The whole run stops if one of the seven columns is missing or comes twice, or if the header
+  isn't valid CSV.
 - A row with too few or too many cells, or with a stray quote, is refused, and the log guesses its
   name. A quoted cell may have line breaks, but a line that's a whole row by itself is read as one.
   Two lines that would each be a row without their quote are two rows, and both are refused.

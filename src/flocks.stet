@@ -37,6 +37,12 @@ pub MissingColumn is Shown {
   fn text(self) -> LogLine { "the first line has no column called {@name}" }
 }
 
+pub data RepeatedColumn { name: Text }
+
+pub RepeatedColumn is Shown {
+  fn text(self) -> LogLine { "two columns are called {@name}" }
+}
+
 // The row isn't valid CSV, or has the wrong number of cells, so any cell may be in the wrong
 // column.
 pub data BrokenRow { flaw: csv.ErrorKind }
@@ -57,16 +63,16 @@ pub table Mistake | message: LogLine {
 // Fails only if the header can't be understood. It skips rows in which every cell is empty, which
 // spreadsheets often leave at the end.
 pub fn read_rows(text: Str) -> List<Row> {
-  var header = csv.named_reader(text, ',')
-  lines_in_header = header.line + header.names.sum(name => name.count("\n"))
-  header.rename_columns(name => name.trim().lower_ascii())
+  header = sheet.header(text)
+  columns: List<Text> = header.cells.map(name => unicode.trim(name).lower_ascii())
   for name in csv.column_names<Cells>() {
-    if not header.names.has(name) { fail MissingColumn { name } }
+    if not columns.has(name) { fail MissingColumn { name } }
+    if columns.count(column => column == name) > 1 { fail RepeatedColumn { name } }
   }
 
-  var rows = sheet.rows(text.lines(), lines_in_header, header.names.size)
-    .filter(row => not row.cells.all(cell => cell.is_blank()))
-    .map(row => Row { line: row.line, cells: by_column(row.cells, header.names), flaw: row.flaw })
+  var rows = sheet.rows(text.lines(), header.last_line(), columns.size)
+    .filter(row => not row.is_empty())
+    .map(row => Row { line: row.line, cells: by_column(row.cells, columns), flaw: row.flaw })
   mark_shared_names(edit rows)
   rows
 }
@@ -83,12 +89,10 @@ fn by_column(cells: [Text], columns: [Text]) -> Cells {
   }
 }
 
-const padding = ascii_set(" \t")
-
 // Returns an empty text if the row is too short to reach the column.
 fn cell_under(column: Str, cells: [Text], columns: [Text]) -> Text {
   position = columns.find(column) else panic("the header has every column")
-  (cells.get(position) else return "").trim_chars(padding)
+  unicode.trim(cells.get(position) else return "")
 }
 
 // Names are compared loosely, because on many disks "North" and "north" would be one file. A broken

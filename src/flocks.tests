@@ -161,6 +161,10 @@ test "columns that aren't used may share a heading" {
   expect rows.map(row => row.flock().name) == ["a"]
 }
 
+test "but those that are used may not" {
+  expect read_rows("{header.trim()}, Target\n") fails RepeatedColumn { name: "target" }
+}
+
 test "an empty row may come before the header" {
   rows = read_rows("{each(",,,,,,", " ")}\n{header}a,0,0,UTC,2027-09-01,16,\n")
   expect rows.map(row => (row.line, row.flock().name)) == [(3, "a")]
@@ -179,6 +183,7 @@ test "and so are the no-break spaces that come with text from a web page" {
 
 // The ways in which two lists can differ and still mean the same.
 data Layout {
+  has_byte_order_mark: Bool,
   columns: List<ExtraColumn>,
   first_column: u8,
   is_upper_case: Bool,
@@ -230,7 +235,7 @@ test "a list means the same in any layout" (layout: Layout) {
     name
   })) + layout.write(cells)
 
-  rows = read_rows(text)
+  rows = read_rows(if layout.has_byte_order_mark { "\u{feff}{text}" } else { text })
   expect rows.map(row => row.line) == [text.lines().size]
   expect rows[0].cells == read_rows(header + plain_row)[0].cells
   expect rows[0].flock().name == "Hill Barn"

@@ -1,8 +1,24 @@
 // Splits CSV into rows, in such a way that a broken row can't stop or swallow the others.
 import csv
+import unicode
 
 // `line` is where the row begins, counted from 1. If it has a flaw, its cells are only a guess.
 pub data Row { line: Int, cells: List<Text>, flaw: csv.ErrorKind? = none }
+
+pub fn Row.is_empty(self) -> Bool { @cells.all(cell => unicode.trim(cell).is_empty()) }
+pub fn Row.last_line(self) -> Int { @line + @cells.sum(cell => cell.count("\n")) }
+
+// Returns the first row that isn't empty, or an empty one if there's none. Fails if it's broken.
+pub fn header(text: Str) -> Row {
+  strict = without_spaces_around_quotes(text)
+  var reader = csv.reader(strict, ',')
+  while reader.next() {
+    row = Row { line: reader.line, cells: reader.row }
+    if not row.is_empty() { return row }
+  }
+
+  Row { line: 1, cells: [] }
+}
 
 // Returns the rows from `lines[first]` on. Each should have `width` cells.
 pub fn rows(lines: [Str], first: Size, width: Size) -> List<Row> {
@@ -66,14 +82,20 @@ fn is_row_but_for_a_quote(line: Str, width: Size) -> Bool {
 
 // Returns the cells, if the text is one row of valid CSV with the right number of them.
 fn whole_row(text: Str, width: Size) -> List<Text>? {
-  [cells] = (csv.rows(text, ',') catch _ { return none }) else return none
+  [cells] = (parse(text) catch _ { return none }) else return none
   if cells.size == width { cells } else { none }
 }
 
 fn broken_row(text: Str, line: Int) -> Row {
-  cells = csv.rows(text, ',').flat_map(row => row) catch e {
+  cells = parse(text).flat_map(row => row) catch e {
     return Row { line, cells: text.split(',').map(cell => cell.replace("\"", "")), flaw: e.kind }
   }
 
   Row { line, cells, flaw: :wrong_cell_count }
+}
+
+fn parse(text: Str) -> List<List<Text>> { csv.rows(without_spaces_around_quotes(text), ',') }
+
+fn without_spaces_around_quotes(text: Str) -> Text {
+  csv.repair(text, ',', csv.Leniency { trim_around_quotes: true })
 }
