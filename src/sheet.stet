@@ -34,7 +34,8 @@ pub fn rows(lines: [Str], first: Size, width: Size) -> List<Row> {
       found.push(Row { line, cells })
       at += 1
     } else if end_of_quote(lines, at, width) is some(end)
-        and whole_row(lines[at..end].join("\n"), width) is some(cells) {
+        and whole_row(lines[at..end].join("\n"), width) is some(cells)
+        and not joins_two_rows(cells) {
       found.push(Row { line, cells })
       at = end
     } else {
@@ -51,8 +52,7 @@ spec fn has_row(found: [Row], line: Int, cells: [Text]) -> Bool {
 }
 
 // A quoted cell may have line breaks, so this returns the position after the line that closes a
-// quote that `lines[at]` leaves open. A quote that would take in a whole row is a stray one, and so
-// are two that would make one row out of two.
+// quote that `lines[at]` leaves open. A quote that would take in a whole row is a stray one.
 fn end_of_quote(lines: [Str], at: Size, width: Size) -> Size? {
   claim if result is some(end) {
     at < end <= lines.size and every i in at + 1..end { whole_row(lines[i], width) is none }
@@ -61,10 +61,7 @@ fn end_of_quote(lines: [Str], at: Size, width: Size) -> Size? {
   if not has_unpaired_quote(lines[at]) { return none }
   for next in at + 1..lines.size {
     if whole_row(lines[next], width) is not none { return none }
-    if not has_unpaired_quote(lines[next]) { continue }
-    are_two_rows =
-      is_row_but_for_a_quote(lines[at], width) and is_row_but_for_a_quote(lines[next], width)
-    return if are_two_rows { none } else { next + 1 }
+    if has_unpaired_quote(lines[next]) { return next + 1 }
   }
 
   none
@@ -72,9 +69,14 @@ fn end_of_quote(lines: [Str], at: Size, width: Size) -> Size? {
 
 fn has_unpaired_quote(line: Str) -> Bool { line.count("\"") % 2 == 1 }
 
-fn is_row_but_for_a_quote(line: Str, width: Size) -> Bool {
-  for at, byte in line.bytes {
-    if byte == '"' and whole_row(line[..at] + line[at + 1..], width) is not none { return true }
+// Two stray quotes in one column can make one row out of two. The cell between them then begins
+// with the rest of the first row, and ends with the start of the second.
+fn joins_two_rows(cells: [Text]) -> Bool {
+  for column, cell in cells {
+    [first_line, .., last_line] = cell.split('\n').list() else continue
+    if first_line.count(",") == cells.size - 1 - column and last_line.count(",") == column {
+      return true
+    }
   }
 
   false
