@@ -16,10 +16,20 @@
 - **Which of two flocks with one name is the mistake?** Rule 7 wants the other one planned, but
   nothing says which that is, and a guess could give a barn another barn's schedule. So the name
   counts as a mistake in both, and both are refused.
-- **What if the sun rises or sets in the second pass of the hour that repeats when clocks go back?**
-  HHMM can't name that moment, so with no added light to slide, the timer switches in the first pass.
-  An early "on" breaks rules 1 and 2 for a day, and an early "off" breaks rule 3, though that takes a
-  sunset near midnight in autumn, and so a wrong time zone. The log warns of each such day.
+- **What if a switch can't be moved out of the hour that repeats when clocks go back?** HHMM can't name
+  a moment in its second pass, so the timer switches in the first. That happens if the sun rises or
+  sets then, as at Troll station, or if the day is lit for more than about 23:30, as for a barn in
+  Cairo. An early "on" breaks rules 1 and 2 for a day. An early "off" breaks rule 3 only with a sunset
+  near midnight in autumn, and so a wrong time zone. The log warns of each such day. The alternative
+  is a day that's up to an hour short, which would break rule 4.
+- **Is a line inside a note a note, or a flock?** If it has just the commas of a whole row, it's taken
+  for a flock, so that a stray quote can't hide one. The note's own flock is then refused and logged,
+  though the list is valid CSV, and an old row that's pasted there is planned. The alternative is to
+  trust the quotes. As it is, a row can still be hidden in the note above it, with no word in the log,
+  if both have a stray quote and either has a stray or missing comma too.
+- **Should EST and MST be refused?** They're IANA names, so they're accepted, but they have no daylight
+  saving. A barn in New York that's listed as EST gets summer times that are an hour early, with no
+  warning. Refusing them would also refuse a barn that really keeps its timer on standard time.
 
 ## Rules that must always hold
 1. My hens' day is never more than fifteen minutes longer than it was seven days earlier, unless the

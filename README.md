@@ -46,12 +46,14 @@ its clocks. NOTES.md has the open questions and the finer rules.
 
 ## What's proved
 
-**The plan.** For every flock that's planned, given the sunrises and sunsets that the program computes:
+**The plan.** These hold for every flock that's planned, given the sunrises and sunsets that the program
+computes. A timer can be early on a day when the log warns that the clocks go back.
 
 - A day is lit for at most fifteen minutes longer than the day a week before, or else for just its
   natural length. The first week is compared with the daylight or current lighting before the start.
 - A day is lit for no longer than the target, or else for just its natural length.
-- The lights are on for one unbroken span, from no later than sunrise to no earlier than sunset.
+- The lights are on for one unbroken span of that length, from no later than sunrise to no earlier than
+  sunset.
 - The first day has the first mean solar noon since the start date began. Each later day starts 24
   hours after the last, and its lights don't come on until the last day's have gone off.
 - The start date is lit for its natural length, or for the current lighting, up to the target, if
@@ -72,8 +74,8 @@ the cells of each row:
 
 **The list and the log.**
 
-- A line of the list that's a valid CSV row by itself, with the right number of cells, is split out as
-  that row, whatever is on the other lines.
+- A line of the list that reads as a whole row by itself is split out as that row, whatever is on the
+  other lines. Which lines read as whole rows is only tested.
 - A flock that's refused, or can't be saved, doesn't fail the run for the others. That doesn't rule
   out a panic, which would.
 - A season is logged only once it's saved, and from the same plan. Given the days on which something
@@ -85,12 +87,14 @@ the cells of each row:
   to pole, and against a look at every minute of the day. So is when mean solar noon is at a longitude.
 - Joining the cells into CSV, and the text of `natural` and `lit`. Every column of the file is replayed
   as a timer would, for generated places, time zones and goals, with start dates from 1970 to 2150.
-- That a switch is moved out of a repeated hour, and that the log warns on the days that it isn't.
+- That a switch is moved out of a repeated hour, and that the log warns on the days that it isn't. So is
+  that a timer gets each "off" before the next "on", unless the sun is up for over 20 hours that day.
 - That a day is never shorter than the one before, except as daylight shrinks toward the target, or
   where the weekly limit forces it, just short of the midnight sun. NOTES.md explains that.
 - Which days the log counts as at the weekly limit or without a sunrise, and its dates and tags. It's
   compared with the saved files of generated flocks.
-- Reading the header, cells with line breaks, and the values in a row. So is that one flock's mistake
-  leaves the others' schedules as they'd be without it, unless it gives two flocks one name.
-- That a crash leaves each schedule whole. test/run.sh also plans 900 flocks with the built program,
-  alone and among 900 broken rows.
+- Reading the header, cells with line breaks, and the values in a row, in generated layouts. So is that
+  one flock's mistake leaves the others' schedules as they'd be without it, unless it gives two flocks
+  one name, and that stray quotes don't hide a flock.
+- That each schedule is saved under its own flock's name, never over the list, and is left whole by a
+  crash. test/run.sh also plans 900 flocks with the built program, alone and among 900 broken rows.
