@@ -1,49 +1,42 @@
 # Notes
 
 ## Open questions about the spec
-- **How long is a season?** The spec doesn't say. It's 365 days from each flock's start date, unless
-  `--days` gives another number.
-- **What is "current lighting"?** It's taken to be the length of the lit day that the flock has had
-  in the week before its start date. The spec starts the climb from the natural day, but that would
-  take light from a flock that's already lit for longer, so such a flock starts from what it has.
-- **What if the current lighting is longer than the target?** The spec limits only increases, and
-  never allows more than the target, so the day drops to the target on the start date.
-- **Is the midnight sun a day with no sunrise?** It's counted as one, like the polar night. The log
-  says which of the two it was.
-- **Which gives way when rules 1 and 4 can't both hold?** Between 65 and 66 degrees north or south, a
-  natural day of over 22 hours can outrun the weekly limit until midsummer, and then shrink. Holding
-  it would break the limit, which is the spec's own rule, so the lit day dips for a few days.
-- **Which of two flocks with one name is the mistake?** Rule 7 wants the other one planned, but
-  nothing says which that is, and a guess could give a barn another barn's schedule. So the name
-  counts as a mistake in both, and both are refused.
-- **What if a switch can't be moved out of the hour that repeats when clocks go back?** HHMM can't name
-  a moment in its second pass, so the timer switches in the first. That happens if the sun rises or
-  sets then, as at Troll station, or if the day is lit for more than about 23:30, as for a barn in
-  Cairo. An early "on" breaks rules 1 and 2 for a day. An early "off" breaks rule 3 only with a sunset
-  near midnight in autumn, and so a wrong time zone. The log warns of each such day. The alternative
-  is a day that's up to an hour short, which would break rule 4.
-- **Is a line inside a note a note, or a flock?** If it has just the commas of a whole row, it's taken
-  for a flock, so that a stray quote can't hide one. The note's own flock is then refused and logged,
-  though the list is valid CSV, and an old row that's pasted there is planned. The alternative is to
-  trust the quotes. As it is, a row can still be hidden in the note above it, with no word in the log,
-  if both have a stray quote and either has a stray or missing comma too.
+- **Can a row be hidden in a note?** It can, with no word in the log, if it and the row above it have a
+  stray quote and either has a stray or missing comma too.
 - **Should EST and MST be refused?** They're IANA names, so they're accepted, but they have no daylight
   saving. A barn in New York that's listed as EST gets summer times that are an hour early, with no
   warning. Refusing them would also refuse a barn that really keeps its timer on standard time.
 
 ## Rules that must always hold
 1. My hens' day is never more than fifteen minutes longer than it was seven days earlier, unless the
-   natural day alone is longer than that, and then the lights add nothing.
+   natural day alone is longer than that, and then the lights add nothing. The exception is an early
+   switch: an early "on" lengthens its own day, and an early "off" shortens the day that the next
+   week's is compared with.
 2. Their day is never longer than my target, unless the natural day is, and then the lights add
-   nothing.
-3. The lights come on no later than sunrise and go off no earlier than sunset, with no dark gap.
-4. Their day keeps growing until it reaches my target, and doesn't fall below it afterward.
+   nothing. The exception is a day whose "on" is an early switch.
+3. The lights come on no later than sunrise and go off no earlier than sunset, with no dark gap. The
+   exception is an "off" that's an early switch, which can come before a sunset near midnight.
+4. Their day keeps growing until it reaches my target, and doesn't fall below it afterward. There are
+   two exceptions: the weekly limit of rule 1 wins over this rule, and an early switch can make a day
+   shorter than the one before.
 5. A time that's written for the timer as HHMM reads back as the same minute.
 6. Every line of the log names its flock, so the office can see who hit the weekly limit or had days
    with no sunrise.
-7. A mistake in one flock's details never costs another flock its schedule.
+7. A mistake in one flock's details never costs another flock its schedule. The exception is that two
+   flocks with one name are both refused, even if one of them is a line inside a note.
+
+An *early switch* is one that can't be moved out of the hour that repeats when clocks go back. HHMM
+can't name a moment in the second pass, so the timer switches in the first, and the log warns of that
+day. It happens if the sun rises or sets then, as at Troll station, or if the day is lit for more than
+about 23:30, as for a barn in Cairo.
 
 ## Other rules that a user would notice
+- A season is 365 days from each flock's start date, unless `--days` says otherwise.
+- `current` is how long the day is lit before the start, so a flock that's already lit climbs from
+  there. If it's above the target, it's cut to the target on the start date, with a warning.
+- The midnight sun counts as a day with no sunrise, like the polar night. The log says which it was.
+- Between 65 and 66 degrees north or south, a natural day of over 22 hours can outrun the weekly limit
+  until midsummer, and then shrink. Holding it would break the limit, so the lit day dips for a few days.
 - The start date has no added light, unless the flock is already lit. From there the day grows by two
   or three minutes daily, and not in weekly jumps. Where the sun sets another pace, the day follows
   it, and the weekly limit repeats that pace a week later.
@@ -56,7 +49,7 @@
 - In the polar night, the light is centered on mean solar noon.
 - When the clocks go back, a switch that would fall in the second pass of the repeated hour is moved
   out of it, and the other switch moves with it. That can bring the lights on before the day begins,
-  but never before the last day's go off. If there's no room for that, the log warns.
+  but never before the last day's go off. If there's no room for that, it's an early switch.
 - Where one day's "off" and the next day's "on" are the same moment, the lights are meant to stay on.
 - A time is written without its seconds. That matters only before 1972, when some clocks weren't a
   whole number of minutes from UTC, and there each switch comes up to a minute early.
@@ -69,7 +62,8 @@
   ignored. The whole run stops if one of the seven columns is missing or comes twice, or if the header
   isn't valid CSV.
 - A row with too few or too many cells, or with a stray quote, is refused, and the log guesses its
-  name. A quoted cell may have line breaks, but a line that's a whole row by itself is read as one.
-  Two lines that would each be a row without their quote are two rows, and both are refused.
+  name. Two lines that would each be a row without their quote are two rows, and both are refused.
+- A quoted cell may have line breaks, but a line inside a note that's a whole row by itself is a flock.
+  The note's own flock is then refused, though the list is valid CSV.
 - A season, with a spare day at each end, has to fit in the years 0000 to 9999.
 - A schedule is never saved over the list of flocks.

@@ -99,7 +99,7 @@ fn expect_others_are_read(slips_by_row: [List<Slip>]) {
     if not slips.is_empty() { continue }
     namesakes = rows.filter(row => row.name() == "barn-{i}-a" and row.flaw is none)
     if namesakes.size > 1 {
-      // A slip gave another row this name. NOTES.md has that as an open question.
+      // A slip gave another row this name, which is the exception to rule 7 of NOTES.md.
       for row in namesakes { expect row.flock() fails Mistake.shared_name }
     } else {
       expect namesakes.map(row => row.flock().place) == [Place { latitude: 43.0, longitude: -89.0 }]
