@@ -1,6 +1,8 @@
 // These tests run the real main on a simulated machine.
 import csv
-import server/scenarios { CommandResult, check_concurrent, read_file, run_command, write_file }
+import server/scenarios {
+  CommandResult, check_concurrent, main_host, read_file, run_command, write_file,
+}
 import ./minutes
 import ./samples { AnyFlock, Barn, header }
 
@@ -279,5 +281,35 @@ test "whatever fails, a schedule is the old one or the new one" with scenarios {
 test "two runs that save one flock at once leave the whole schedule of either" with scenarios {
   with_flocks(Barn.madison.row("2027-09-01", "16"), () => {
     check_concurrent("flocks.csv out --days 2", "flocks.csv out --days 3")
+  })
+}
+
+const header_with_notes = "{header.trim()},notes\n"
+const details = ",43,-89,America/Chicago,2027-09-01,16:00,,"  // All that's between name and note.
+
+fn several_lines_warning(line: Int, last_line: Int) -> Text {
+  "warn: the row runs over several lines, so check that no flock is hidden in it"
+    + " line={line} last_line={last_line}"
+}
+
+fn warnings(log: Str) -> List<Str> { log.lines().filter(line => line.starts_with("warn: ")) }
+
+test "it warns of a row whose note may hide a flock" with scenarios {
+  with_flocks("", () => {
+    rows = "North{details}\"old barn\nSouth{details}vent, 12\"\nWest{details}\n"
+    write_file("flocks.csv", header_with_notes + rows)
+    run = run_command("flocks.csv out --days 2")
+    expect (run.exit_code, run.stdout) == (0, "planned 2 of 2 flocks\n")
+    expect warnings(run.stderr) == ["{several_lines_warning(2, 3)} flock=\"North\""]
+  })
+}
+
+test "a header that runs over several lines stops the run before it writes anything"
+    with scenarios {
+  with_flocks("", () => {
+    rows = "North{details}\nSouth{details}vent 12\"\nWest{details}\n"
+    write_file("flocks.csv", "{header.trim()},\"notes\n{rows}")
+    expect run_command("flocks.csv out --days 2") == refusal("the header runs over several lines")
+    expect not main_host().edit_disk(disk => disk.is_folder("out"))
   })
 }
