@@ -1,3 +1,5 @@
+import ./samples { with_cell }
+
 const header = "flock,latitude,longitude,time_zone,start,target,current\n"
 
 fn read_flock(row: Str) -> Flock { read_rows("{header}{row}")[0].flock() }
@@ -135,12 +137,6 @@ table Note     | cell: Str          | is_valid: Bool {
   ditto        | "\""               | false
   never_closed | "\"note"           | false
   inches       | "pipe 5\""         | false
-}
-
-fn with_cell(row: Str, column: Int, cell: Str) -> Text {
-  var cells = row.split(',').map(old_cell => "{old_cell}")
-  cells.insert(column, cell)
-  "{cells.join(",")}\n"
 }
 
 test "whatever the notes, each flock has its own row, refused only for its own mistake" {

@@ -4,7 +4,7 @@ import server/scenarios {
   CommandResult, check_concurrent, main_host, read_file, run_command, write_file,
 }
 import ./minutes
-import ./samples { AnyFlock, Barn, header }
+import ./samples { AnyFlock, Barn, header, with_cell }
 
 // Runs a test's commands on a machine whose flocks.csv has these rows.
 fn with_flocks(rows: Str, scene: fn()) {
@@ -311,5 +311,91 @@ test "a header that runs over several lines stops the run before it writes anyth
     write_file("flocks.csv", "{header.trim()},\"notes\n{rows}")
     expect run_command("flocks.csv out --days 2") == refusal("the header runs over several lines")
     expect not main_host().edit_disk(disk => disk.is_folder("out"))
+  })
+}
+
+// What someone might type in a column of notes, or as its heading.
+table Note        | cell: Str {
+  plain           | "old barn"
+  quoted          | "\"old, barn\""
+  two_lines       | "\"new roof\ncall first\""
+  with_blank_line | "\"new roof\n\ncall first\""
+  break_first     | "\"\nnote\""
+  break_last      | "\"note\n\""
+  ditto           | "\""
+  opens           | "\"old barn"
+  opens_comma     | "\"old, barn"
+  closes          | "vent 12\""
+  closes_comma    | "vent, 12\""
+}
+
+type Entry = flock(Note) | mistaken_flock(Note) | only_a_note(Note) | empty_row | blank_line
+type NotesColumn = Int where 0 <= it <= 7
+
+data NotedList { column: NotesColumn, entries: List<Entry>, is_crlf: Bool }
+
+fn NotedList.text(self, heading: Str) -> Text {
+  var text = with_cell(header.trim(), @column, heading)
+  for i, entry in @entries {
+    text.add(match entry {
+      :flock(note) => with_cell("<{i}>,43,-89,UTC,2027-09-01,16,", @column, note.cell)
+      :mistaken_flock(note) => with_cell("<{i}>,93,-89,UTC,2027-09-01,16,", @column, note.cell)
+      :only_a_note(note) => with_cell(",,,,,,", @column, note.cell)
+      :empty_row => ",,,,,,,\n"
+      :blank_line => "\n"
+    })
+  }
+
+  if @is_crlf { text.replace("\n", "\r\n") } else { text }
+}
+
+fn field(name: Str, log_line: Str) -> Str? {
+  log_line.words().filter_map(word => word.strip_prefix("{name}=")).first()
+}
+
+fn number(name: Str, log_line: Str) -> Int {
+  field(name, log_line)?.to_int() else panic("the line has that number")
+}
+
+// Reads the log as the office would, to see whether this line of it speaks for a line of the list.
+fn accounts_for(log_line: Str, line_number: Int, list_line: Str) -> Bool {
+  if log_line.starts_with("info: planned") {
+    name = field("flock", log_line) else panic("every line is tagged")
+    list_line.contains(name.trim_chars("\""))
+  } else if log_line.starts_with("error: not planned") {
+    number("line", log_line) == line_number
+  } else if log_line.starts_with("warn: the row runs over several lines") {
+    number("line", log_line) <= line_number <= number("last_line", log_line)
+  } else {
+    false
+  }
+}
+
+const filler = ascii_set(",\" ")
+
+fn expect_every_line_is_accounted_for(list_text: Str, log: Str) {
+  for i, line in list_text.lines() {
+    if i == 0 or line.trim_chars(filler).is_empty() { continue }
+    expect log.lines().any(log_line => accounts_for(log_line, i + 1, line))
+  }
+}
+
+test "whatever the notes, the log accounts for every line that isn't empty" (list: NotedList)
+    with scenarios {
+  with_flocks("", () => {
+    text = list.text("notes")
+    write_file("flocks.csv", text)
+    expect_every_line_is_accounted_for(text, run_command("flocks.csv out --days 1").stderr)
+  })
+}
+
+test "whatever their heading, it does so or the run stops" (list: NotedList, heading: Note)
+    with scenarios {
+  with_flocks("", () => {
+    text = list.text(heading.cell)
+    write_file("flocks.csv", text)
+    run = run_command("flocks.csv out --days 1")
+    if run.exit_code != 2 { expect_every_line_is_accounted_for(text, run.stderr) }
+    expect (run.exit_code != 2) == (heading is :plain | :quoted)
   })
 }

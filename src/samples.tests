@@ -7,6 +7,13 @@ import ./ramp
 
 pub const header = "flock,latitude,longitude,time_zone,start,target,current\n"
 
+// Returns the row as a line, with one more cell.
+pub fn with_cell(row: Str, column: Int, cell: Str) -> Text {
+  var cells = row.split(',').map(old_cell => "{old_cell}")
+  cells.insert(column, cell)
+  "{cells.join(",")}\n"
+}
+
 // Barns whose sky or clocks are awkward in different ways.
 pub table Barn | cells: Str {
   madison      | "43.07,-89.4,America/Chicago"
