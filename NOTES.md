@@ -1,8 +1,6 @@
 # Notes
 
 ## Open questions about the spec
-- **Can a row be hidden in a note?** It can, with no word in the log, if it and the row above it have a
-  stray quote and either has a stray or missing comma too.
 - **Should EST and MST be refused?** They're IANA names, so they're accepted, but they have no daylight
   saving. A barn in New York that's listed as EST gets summer times that are an hour early, with no
   warning. Refusing them would also refuse a barn that really keeps its timer on standard time.
@@ -22,8 +20,12 @@
 5. A time that's written for the timer as HHMM reads back as the same minute.
 6. Every line of the log names its flock, so the office can see who hit the weekly limit or had days
    with no sunrise.
-7. A mistake in one flock's details never costs another flock its schedule. The exception is that two
-   flocks with one name are both refused, even if one of them is a line inside a note.
+7. A mistake in one flock's details never costs another flock its schedule. There are two exceptions.
+   Two flocks with one name are both refused, even if one of them is a line inside a note. And a stray
+   quote can hide another row in a note, unless that row is whole by itself on one line. Rule 8 holds
+   even then.
+8. No flock drops out without a word. Every line of my list is empty, or is the header, or is a row
+   that the log names, or lies within the lines that a warning gives.
 
 An *early switch* is one that can't be moved out of the hour that repeats when clocks go back. HHMM
 can't name a moment in the second pass, so the timer switches in the first, and the log warns of that
@@ -61,6 +63,9 @@ about 23:30, as for a barn in Cairo.
 - Columns may come in any order and any case. Other columns, empty rows and spaces around a cell are
   ignored. The whole run stops if one of the seven columns is missing or comes twice, or if the header
   isn't valid CSV.
+- A row is empty if its cells have nothing but spaces and line breaks, so it gets no warning even if it
+  takes several lines. A line with only commas, spaces and a stray quote is empty too.
+- A line ends with LF or CR LF. A CR by itself doesn't end one.
 - A row with too few or too many cells, or with a stray quote, is refused, and the log guesses its
   name. Two lines that would each be a row without their quote are two rows, and both are refused.
 - A quoted cell may have line breaks, but a line inside a note that's a whole row by itself is a flock.

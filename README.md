@@ -41,6 +41,21 @@ with no light at all. `sunrise` and `sunset` are empty when there isn't one.
 So `grep 'weekly limit' tmp/plan.log` lists who hit the limit, `grep 'no sunrise' tmp/plan.log` who had
 days with no sunrise, and `grep 'not planned' tmp/plan.log` whose details need mending.
 
+**Notes with line breaks.** The list may have other columns, such as notes, and a quoted cell may have
+line breaks. So the program can't always tell a note from a flock. Here, two stray quotes make South
+part of North's note, and South gets no schedule:
+
+    North,43,-89,America/Chicago,2027-09-01,16:00,,"old barn
+    South,43,-89,America/Chicago,2027-09-01,16:00,,vent, 12"
+
+South isn't counted either, and the exit code is still 0. The only sign is a warning, which every row
+that takes more than one line gets, whether it's planned or refused:
+
+    warn: the row runs over several lines, so check that no flock is hidden in it line=2 last_line=3 flock="North"
+
+So run `grep 'several lines' tmp/plan.log`, and look at those lines of the list. A header that takes more
+than one line stops the run with exit code 2, before anything is written.
+
 The time zones are built in (IANA 2026f), so rebuild with newer ones when a member's country changes
 its clocks. NOTES.md has the open questions and the finer rules.
 

@@ -26,6 +26,7 @@ Cells is csv.Csv
 
 pub type Row {
   pub readonly line: Int,
+  pub readonly last_line: Int,
   cells: Cells,
   flaw: csv.ErrorKind?,
   has_shared_name: Bool = false,
@@ -70,9 +71,15 @@ pub fn read_rows(text: Str) -> List<Row> {
     if columns.count(column => column == name) > 1 { fail RepeatedColumn { name } }
   }
 
-  var rows = sheet.rows(text.lines(), header.last_line(), columns.size)
+  var rows = sheet.rows(text.lines(), header.last_line, columns.size)
     .filter(row => not row.is_empty())
-    .map(row => Row { line: row.line, cells: by_column(row.cells, columns), flaw: row.flaw })
+    .map(row => Row {
+      line: row.line,
+      last_line: row.last_line,
+      cells: by_column(row.cells, columns),
+      flaw: row.flaw,
+    })
+
   mark_shared_names(edit rows)
   rows
 }

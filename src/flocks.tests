@@ -64,10 +64,20 @@ test "a broken row's name isn't held against another flock" {
   expect rows[1].flock().name == "Hill"
 }
 
-test "a heading and a note may have line breaks" {
+test "a note may have line breaks" {
   rest = ",0,0,UTC,2027-09-01,16,\n"
-  rows = read_rows("\n\"Our\nnotes\",{header}\"old\nbarn\",a{rest},b{rest}")
-  expect rows.map(row => (row.line, row.flock().name)) == [(4, "a"), (6, "b")]
+  rows = read_rows("\n\"Our notes\",{header}\"old\nbarn\",a{rest},b{rest}")
+  expect rows.map(row => (row.line, row.last_line, row.flock().name)) == [(3, 4, "a"), (5, 5, "b")]
+}
+
+test "a heading may not, even as a space around it, or where it hides a column" {
+  expect read_rows(
+    each(
+      "\n\"Our\nnotes\",{header}",
+      header.replace("flock", "\"flock\r\n\""),
+      header.replace("time_zone", "\"time\nzone\""),
+    )
+  ) fails sheet.MultilineHeader {}
 }
 
 // A slip of the keyboard, which replaces `removed` characters of a row with what was typed.

@@ -54,6 +54,7 @@ fn plan_and_log(row: flocks.Row, options: Options) -> Bool {
   claim succeeds
 
   with Log = logging.ExtraFields { fields: [("flock", "{row.name()}")] } {
+    if row.last_line > row.line { report.warn_of_several_lines(row.line, row.last_line) }
     plan_and_save(row.flock(), options) catch e {
       reason: LogLine = match e {
         flocks.BrokenRow(broken) => "{broken.flaw.message()}"

@@ -304,6 +304,37 @@ test "it warns of a row whose note may hide a flock" with scenarios {
   })
 }
 
+test "and of any other row that takes several lines, whether it's planned or refused"
+    with scenarios {
+  with_flocks("", () => {
+    rows = "North{details}\"one line, quoted\"\n"
+      + "South{details}\"new roof\n\ncall first\"\n"
+      + "East{details.replace("43", "93")}\"old barn\nby the creek\"\n"
+      + "West{details}\n"
+    write_file("flocks.csv", (header_with_notes + rows).replace("\n", each("\n", "\r\n")))
+    run = run_command("flocks.csv out --days 2")
+    expect (run.exit_code, run.stdout) == (1, "planned 3 of 4 flocks\n")
+    expect warnings(run.stderr).size == 2
+    expect lines_of("South", run.stderr)[0] == several_lines_warning(3, 5)
+    expect lines_of("East", run.stderr) == [
+      several_lines_warning(6, 7),
+      "error: not planned: latitude must be degrees north, from -90 to 90 line=6",
+    ]
+    expect count_days("out/South.csv") == 2
+    expect read_file("out/South.csv") == read_file("out/West.csv")
+  })
+}
+
+test "but not of an empty one, above the header or below it" with scenarios {
+  with_flocks("", () => {
+    empty = each("\n,,,,,,,\n", ",,,,,,,\"\n\"\n")
+    write_file("flocks.csv", "{empty}{header.trim()},\"notes, if any\"\n{empty}West{details}\n")
+    run = run_command("flocks.csv out --days 2")
+    expect (run.exit_code, run.stdout) == (0, "planned 1 of 1 flock\n")
+    expect warnings(run.stderr).is_empty()
+  })
+}
+
 test "a header that runs over several lines stops the run before it writes anything"
     with scenarios {
   with_flocks("", () => {

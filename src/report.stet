@@ -1,4 +1,4 @@
-// Tells the office what happened in a flock's season. The caller tags these lines with the flock.
+// Tells the office about a flock's row and season. The caller tags these lines with the flock.
 import logging
 import ./flocks { Flock }
 import ./schedule { Day }
@@ -73,6 +73,14 @@ pub fn log_season(flock: Flock, days: [Day]) {
   }
 
   logging.info("planned", [("days", "{days.size}"), ("target_reached", reached)])
+}
+
+// Nothing in the list says whether the later lines are a note, or flocks between two stray quotes.
+pub fn warn_of_several_lines(line: Int, last_line: Int) {
+  logging.warn("the row runs over several lines, so check that no flock is hidden in it", [
+    ("line", "{line}"),
+    ("last_line", "{last_line}"),
+  ])
 }
 
 fn warn_of_doubtful_details(flock: Flock, first_day: Day) {

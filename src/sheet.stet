@@ -2,22 +2,32 @@
 import csv
 import unicode
 
-// `line` is where the row begins, counted from 1. If it has a flaw, its cells are only a guess.
-pub data Row { line: Int, cells: List<Text>, flaw: csv.ErrorKind? = none }
+// The row takes up `line` to `last_line`, counted from 1. If it has a flaw, its cells are only a
+// guess.
+pub data Row { line: Int, last_line: Int, cells: List<Text>, flaw: csv.ErrorKind? = none }
 
 pub fn Row.is_empty(self) -> Bool { @cells.all(cell => unicode.trim(cell).is_empty()) }
-pub fn Row.last_line(self) -> Int { @line + @cells.sum(cell => cell.count("\n")) }
 
-// Returns the first row that isn't empty, or an empty one if there's none. Fails if it's broken.
+// A stray quote may have made flocks' rows part of a heading.
+pub data MultilineHeader {}
+
+pub MultilineHeader is Shown {
+  fn text(self) -> LogLine { "the header runs over several lines" }
+}
+
+// Returns the first row that isn't empty, or an empty one if there's none. Fails if it's broken, or
+// takes more than one line.
 pub fn header(text: Str) -> Row {
   strict = without_spaces_around_quotes(text)
   var reader = csv.reader(strict, ',')
   while reader.next() {
-    row = Row { line: reader.line, cells: reader.row }
-    if not row.is_empty() { return row }
+    row = Row { line: reader.line, last_line: reader.line, cells: reader.row }
+    if row.is_empty() { continue }
+    if row.cells.any(cell => cell.has('\n')) { fail MultilineHeader {} }
+    return row
   }
 
-  Row { line: 1, cells: [] }
+  Row { line: 1, last_line: 1, cells: [] }
 }
 
 // Returns the rows from `lines[first]` on. Each should have `width` cells.
@@ -31,12 +41,12 @@ pub fn rows(lines: [Str], first: Size, width: Size) -> List<Row> {
   while at < lines.size {
     line = at + 1
     if whole_row(lines[at], width) is some(cells) {
-      found.push(Row { line, cells })
+      found.push(Row { line, last_line: line, cells })
       at += 1
     } else if end_of_quote(lines, at, width) is some(end)
         and whole_row(lines[at..end].join("\n"), width) is some(cells)
         and not joins_two_rows(cells) {
-      found.push(Row { line, cells })
+      found.push(Row { line, last_line: end, cells })
       at = end
     } else {
       found.push(broken_row(lines[at], line))
@@ -90,10 +100,11 @@ fn whole_row(text: Str, width: Size) -> List<Text>? {
 
 fn broken_row(text: Str, line: Int) -> Row {
   cells = parse(text).flat_map(row => row) catch e {
-    return Row { line, cells: text.split(',').map(cell => cell.replace("\"", "")), flaw: e.kind }
+    guess = text.split(',').map(cell => cell.replace("\"", ""))
+    return Row { line, last_line: line, cells: guess, flaw: e.kind }
   }
 
-  Row { line, cells, flaw: :wrong_cell_count }
+  Row { line, last_line: line, cells, flaw: :wrong_cell_count }
 }
 
 fn parse(text: Str) -> List<List<Text>> { csv.rows(without_spaces_around_quotes(text), ',') }
