@@ -430,3 +430,28 @@ test "whatever their heading, it does so or the run stops" (list: NotedList, hea
     expect (run.exit_code != 2) == (heading is :plain | :quoted)
   })
 }
+
+test "a barn that's listed as EST, MST or GMT is refused, and told what to write" with scenarios {
+  rows = "NY,42.44,-76.50,EST,2027-09-01,16:00,\n"
+    + "Denver,39.74,-104.99, MST ,2027-09-01,16:00,\n"
+    + "Norfolk,52.63,1.30,GMT,2027-09-01,16:00,\n"
+    + "Ithaca,42.44,-76.50,America/New_York,2027-09-01,16:00,\n"
+  with_flocks(rows, () => {
+    run = run_command("flocks.csv out --days 2")
+    expect (run.exit_code, run.stdout) == (1, "planned 1 of 4 flocks\n")
+    expect lines_of("NY", run.stderr) == [
+      "error: not planned: EST has no daylight saving, so name a place, such as America/New_York,"
+        + " or use Etc/GMT+5 for a timer that's never changed line=2",
+    ]
+    expect lines_of("Denver", run.stderr) == [
+      "error: not planned: MST has no daylight saving, so name a place, such as America/Denver,"
+        + " or use Etc/GMT+7 for a timer that's never changed line=3",
+    ]
+    expect lines_of("Norfolk", run.stderr) == [
+      "error: not planned: GMT has no daylight saving, so name a place, such as Europe/London,"
+        + " or use Etc/GMT for a timer that's never changed line=4",
+    ]
+    expect read_file(each("out/NY.csv", "out/Denver.csv", "out/Norfolk.csv")) is none
+    expect count_days("out/Ithaca.csv") == 2
+  })
+}
