@@ -246,3 +246,24 @@ test "a list means the same in any layout" (layout: Layout) {
   expect rows[0].cells == read_rows(header + plain_row)[0].cells
   expect rows[0].flock().name == "Hill Barn"
 }
+
+// People write the abbreviation that their clocks show, such as CST, whatever it means to IANA.
+test "a barn whose clocks change is never an hour off for being listed by their abbreviation" {
+  seasons = ["2027-01-15T12:00:00Z", "2027-07-15T12:00:00Z"].map(
+    text => time.parse(text) else panic("that's a time")
+  )
+  var misread = Set<Text>()
+  for place in tzdata.names() {
+    clocks = tzdata.load(place) else panic("that's one of its names")
+    shown = seasons.map(moment => clocks.offset_at(moment))
+    if shown[0].seconds == shown[1].seconds { continue }
+    for offset in shown {
+      flock = read_flock("a,0,0,{offset.name},2027-01-01,16,") catch _ { continue }
+      used = seasons.map(moment => flock.zone.offset_at(moment).seconds)
+      if used != shown.map(right => right.seconds) { misread.add(offset.name) }
+    }
+  }
+
+  // The owner keeps HST, which is right for Hawaii. Only the western Aleutians change from it.
+  expect misread.keys().sorted() == ["HST"]
+}
