@@ -1,9 +1,10 @@
 # Notes
 
 ## Open questions about the spec
-- **Should EST and MST be refused?** They're IANA names, so they're accepted, but they have no daylight
-  saving. A barn in New York that's listed as EST gets summer times that are an hour early, with no
-  warning. Refusing them would also refuse a barn that really keeps its timer on standard time.
+- **Should HST be refused too?** It's accepted, as the owner asked, and is right for Hawaii. But the
+  western Aleutians (America/Adak) show HST in winter and change their clocks, so a barn there that's
+  listed as HST is an hour off in summer, with no warning. So is a British barn that's listed as UTC,
+  GMT0 or Greenwich.
 
 ## Rules that must always hold
 1. My hens' day is never more than fifteen minutes longer than it was seven days earlier, unless the
@@ -26,6 +27,8 @@
    even then.
 8. No flock drops out without a word. Every line of my list is empty, or is the header, or is a row
    that the log names, or lies within the lines that a warning gives.
+9. A flock that's planned gets exactly the schedule that it would without the checks for a row of
+   several lines and for EST, MST and GMT. They only warn or refuse.
 
 An *early switch* is one that can't be moved out of the hour that repeats when clocks go back. HHMM
 can't name a moment in the second pass, so the timer switches in the first, and the log warns of that
@@ -58,6 +61,8 @@ about 23:30, as for a barn in Cairo.
 - A flock has hit the weekly limit on each day that's lit for less than its target.
 - The log warns if mean solar noon on the start date is before 08:00 or from 16:00 on, which usually
   means a wrong time zone or sign of longitude. The flock is still planned.
+- A flock whose zone is exactly EST, MST or GMT is refused, and the log suggests a place and an Etc/
+  name. Every other IANA name is accepted.
 - A flock's name can't be empty, begin with a dot, or have a slash, a backslash or a control character.
   It has to be UTF-8. Flocks whose names differ only in case are all refused.
 - Columns may come in any order and any case. Other columns, empty rows and spaces around a cell are

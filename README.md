@@ -56,6 +56,21 @@ that takes more than one line gets, whether it's planned or refused:
 So run `grep 'several lines' tmp/plan.log`, and look at those lines of the list. A header that takes more
 than one line stops the run with exit code 2, before anything is written.
 
+**Time zones.** Name a place whose clocks are the barn's, such as America/New_York. EST, MST and GMT are
+refused, since they have no daylight saving, though people write them for clocks that do change. For a
+timer that stays on standard time all year, use one of these:
+
+| Standard time | time_zone |
+|-|-|
+| US Eastern | Etc/GMT+5 |
+| US Central | Etc/GMT+6 |
+| US Mountain | Etc/GMT+7 |
+| US Pacific | Etc/GMT+8 |
+| Britain | Etc/GMT |
+| Central Europe | Etc/GMT-1 |
+
+The sign in those names is the opposite of the usual one: Etc/GMT+5 is five hours *behind* Greenwich.
+
 The time zones are built in (IANA 2026f), so rebuild with newer ones when a member's country changes
 its clocks. NOTES.md has the open questions and the finer rules.
 

@@ -61,6 +61,18 @@ pub table Mistake | message: LogLine {
   current         | "current must be empty, or a length from 0:00 to 24:00, such as 14:00"
 }
 
+// People write these for clocks that change, but to IANA they're zones whose clocks never do.
+pub table MisleadingZone | written: LogLine | place: LogLine     | unchanging: LogLine {
+  est                    | "EST"            | "America/New_York" | "Etc/GMT+5"
+  mst                    | "MST"            | "America/Denver"   | "Etc/GMT+7"
+  gmt                    | "GMT"            | "Europe/London"    | "Etc/GMT"
+}
+
+pub fn MisleadingZone.message(self) -> LogLine {
+  advice: LogLine = "name a place, such as {@place}, or use {@unchanging}"
+  "{@written} has no daylight saving, so {advice} for a timer that's never changed"
+}
+
 // Fails only if the header can't be understood. It skips rows in which every cell is empty, which
 // spreadsheets often leave at the end.
 pub fn read_rows(text: Str) -> List<Row> {
@@ -124,7 +136,7 @@ pub fn Row.flock(self) -> Flock {
   if @has_shared_name { fail Mistake.shared_name }
   latitude = parse_latitude(@cells.latitude) else fail Mistake.latitude
   longitude = parse_longitude(@cells.longitude) else fail Mistake.longitude
-  clocks = tzdata.load(@cells.time_zone) else fail Mistake.time_zone
+  clocks = load_zone(@cells.time_zone)
   start = time.Date.parse(@cells.start) else fail Mistake.start
   target = minutes.parse_length(@cells.target) else fail Mistake.target
   current = parse_current(@cells.current) else fail Mistake.current
@@ -145,6 +157,14 @@ fn can_name_a_file(name: Str) -> Bool {
 
 fn parse_latitude(text: Str) -> Latitude? { Latitude.of(try text.to_float()) }
 fn parse_longitude(text: Str) -> Longitude? { Longitude.of(try text.to_float()) }
+
+fn load_zone(name: Str) -> Zone {
+  for misleading in MisleadingZone.all {
+    if name == misleading.written.unquoted() { fail misleading }
+  }
+
+  tzdata.load(name) else fail Mistake.time_zone
+}
 
 fn parse_current(text: Str) -> minutes.Length? {
   if text.is_empty() { 0 } else { minutes.parse_length(text) }

@@ -267,3 +267,19 @@ test "a barn whose clocks change is never an hour off for being listed by their 
   // The owner keeps HST, which is right for Hawaii. Only the western Aleutians change from it.
   expect misread.keys().sorted() == ["HST"]
 }
+
+test "just EST, MST and GMT are refused, and every other IANA name gives its own zone" {
+  for name in tzdata.names() {
+    row = "a,0,0,{name},2027-09-01,16,"
+    match name {
+      "EST" => expect read_flock(row) fails MisleadingZone.est
+      "MST" => expect read_flock(row) fails MisleadingZone.mst
+      "GMT" => expect read_flock(row) fails MisleadingZone.gmt
+      else => expect read_flock(row).zone.name() == name
+    }
+  }
+
+  expect read_flock(
+    "a,0,0,{each("est", "CST", "PST", "GMT+5")},2027-09-01,16,"
+  ) fails Mistake.time_zone
+}

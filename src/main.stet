@@ -59,6 +59,7 @@ fn plan_and_log(row: flocks.Row, options: Options) -> Bool {
       reason: LogLine = match e {
         flocks.BrokenRow(broken) => "{broken.flaw.message()}"
         flocks.Mistake(mistake) => mistake.message
+        flocks.MisleadingZone(misleading) => misleading.message()
         schedule.OffTheCalendar(_) => "the season has to fit in the years 0000 to 9999"
         WouldReplaceList(_) => "its schedule would replace the list of flocks"
         io.Error(failure) => "{failure}"

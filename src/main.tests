@@ -455,3 +455,18 @@ test "a barn that's listed as EST, MST or GMT is refused, and told what to write
     expect count_days("out/Ithaca.csv") == 2
   })
 }
+
+test "a timer that stays on standard time can still be listed" with scenarios {
+  rows = "Ithaca,42.44,-76.50,Etc/GMT+5,2027-09-01,16:00,\n"
+    + "Denver,39.74,-104.99,Etc/GMT+7,2027-09-01,16:00,\n"
+    + "Norfolk,52.63,1.30,Etc/GMT,2027-09-01,16:00,\n"
+    + "Accra,5.6,-0.2,UTC,2027-09-01,16:00,\n"
+    + "Albany,42.65,-73.75,EST5EDT,2027-09-01,16:00,\n"
+    + "Hilo,19.7,-155.1,HST,2027-09-01,16:00,\n"
+  with_flocks(rows, () => {
+    run = run_command("flocks.csv out --days 2")
+    expect (run.exit_code, run.stdout) == (0, "planned 6 of 6 flocks\n")
+    expect read_file("out/Ithaca.csv")?.lines().get(1)
+      == "2027-09-01,0530,1841,13:11,13:11,2027-09-01,0530,2027-09-01,1841"
+  })
+}

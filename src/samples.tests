@@ -36,13 +36,13 @@ pub fn Barn.flock(self, start: Str, target: Str, current: Str = "") -> Flock {
   flocks.read_rows(header + @row(start, target, current))[0].flock()
 }
 
-// Any flock that a list can have, even one whose time zone is wrong for its longitude.
+// Any flock that can be planned, even one whose time zone is wrong for its longitude.
 pub data AnyFlock { north: Tenths, east: Tenths, zone: u16, start: DayUntil2150, goal: ramp.Goal }
 
 type Tenths = Int where -900 <= it <= 900
 type DayUntil2150 = Int where 0 <= it <= 65_744
 
-const zone_names: List<Text> = tzdata.names()
+const zone_names: List<Text> = tzdata.names().filter(name => name is not "EST" | "MST" | "GMT")
 
 pub fn AnyFlock.row(self, name: Str) -> Text {
   cells: List<Text> = [
