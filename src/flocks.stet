@@ -76,6 +76,15 @@ pub fn MisleadingZone.message(self) -> LogLine {
 // Fails only if the header can't be understood. It skips rows in which every cell is empty, which
 // spreadsheets often leave at the end.
 pub fn read_rows(text: Str) -> List<Row> {
+  // Each of the sheet's rows that isn't empty is kept, with its lines.
+  claim if succeeds {
+    spec top = sheet.header(text)
+    every split in sheet.rows(text.lines(), top.last_line, top.cells.size) {
+      split.is_empty()
+        or any row in result { row.line == split.line and row.last_line == split.last_line }
+    }
+  }
+
   header = sheet.header(text)
   columns: List<Text> = header.cells.map(name => unicode.trim(name).lower_ascii())
   for name in csv.column_names<Cells>() {

@@ -53,6 +53,14 @@ fn prepare(options: Options) -> List<flocks.Row> {
 fn plan_and_log(row: flocks.Row, options: Options) -> Bool {
   claim succeeds
 
+  // Every row is logged, as planned or not. Just those of several lines get a warning that gives
+  // them.
+  claim if result { report.log_season returned _ } else { logging.error called }
+  claim report.warn_of_several_lines.calls.size == if row.last_line > row.line { 1 } else { 0 }
+  claim before report.warn_of_several_lines(line, last_line) {
+    line == row.line and last_line == row.last_line
+  }
+
   with Log = logging.ExtraFields { fields: [("flock", "{row.name()}")] } {
     if row.last_line > row.line { report.warn_of_several_lines(row.line, row.last_line) }
     plan_and_save(row.flock(), options) catch e {

@@ -37,6 +37,14 @@ pub fn rows(lines: [Str], first: Size, width: Size) -> List<Row> {
     if whole_row(lines[i], width) is some(cells) { has_row(result, i + 1, cells) }
   }
 
+  // No line is left out, and each row ends before the next begins, so none has another's lines.
+  claim every i in first..lines.size {
+    any row in result { row.line <= i + 1 <= row.last_line }
+  }
+
+  claim every row in result { first < row.line <= row.last_line <= lines.size }
+  claim every k in 1..result.size { result[k - 1].last_line < result[k].line }
+
   var found = List<Row>(), at = first
   while at < lines.size {
     line = at + 1
