@@ -56,3 +56,16 @@ status=0
 [ "$(cat summary)" = "planned 900 of 1,800 flocks" ] || fail "wrong summary: $(cat summary)"
 [ "$(grep -c '^error: not planned' log-mixed)" -eq 900 ] || fail "some broken rows aren't in the log"
 diff -r out mixed
+
+# Nor do notes of two lines, and each of those rows gets one warning, with its own lines and name.
+awk 'NR == 1 { print $0 ",notes"; next } { print $0 ",\"old barn\nby the creek\"" }' flocks.csv > noted.csv
+"$PROGRAM" noted.csv noted > summary 2> log-noted || fail "notes failed the run: $(cat log-noted)"
+[ "$(cat summary)" = "planned 900 of 900 flocks" ] || fail "wrong summary: $(cat summary)"
+diff -r out noted
+awk 'BEGIN {
+  warning = "warn: the row runs over several lines, so check that no flock is hidden in it"
+  for (i = 0; i < 900; i++) {
+    printf "%s line=%d last_line=%d flock=\"barn-%d\"\n", warning, 2 * i + 2, 2 * i + 3, i
+  }
+}' > warnings
+[ "$(sort log warnings)" = "$(sort log-noted)" ] || fail "the notes didn't add just their warnings"
