@@ -56,6 +56,8 @@ fn stretches(days: [Day], is_wanted: fn(Day) -> Bool) -> List<Stretch> {
 pub fn log_season(flock: Flock, days: [Day]) {
   require not days.is_empty()
 
+  claim logging.info called
+
   warn_of_doubtful_details(flock, days[0])
   for event in Event.all {
     for stretch in stretches(days, day => event.happens_on(day, flock)) {
@@ -77,6 +79,8 @@ pub fn log_season(flock: Flock, days: [Day]) {
 
 // Nothing in the list says whether the later lines are a note, or flocks between two stray quotes.
 pub fn warn_of_several_lines(line: Int, last_line: Int) {
+  claim logging.warn.calls.size == 1
+
   logging.warn("the row runs over several lines, so check that no flock is hidden in it", [
     ("line", "{line}"),
     ("last_line", "{last_line}"),
