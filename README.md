@@ -106,6 +106,11 @@ the cells of each row:
 
 - A line of the list that reads as a whole row by itself is split out as that row, whatever is on the
   other lines. Which lines read as whole rows is only tested.
+- Every line below the header is part of exactly one row, and every row that isn't empty is kept, with
+  its first and last line numbers. Finding the header, and which rows count as empty, are only tested.
+- Planning a row logs it, whether it's planned or refused. It gets one warning about its lines if it
+  takes several, and none if it doesn't. That the run comes to every row is only tested, and so are
+  the words, numbers and tags in those log lines.
 - A flock that's refused, or can't be saved, doesn't fail the run for the others. That doesn't rule
   out a panic, which would.
 - A season is logged only once it's saved, and from the same plan. Given the days on which something
@@ -125,6 +130,11 @@ the cells of each row:
   compared with the saved files of generated flocks.
 - Reading the header, cells with line breaks, and the values in a row, in generated layouts. So is that
   one flock's mistake leaves the others' schedules as they'd be without it, unless it gives two flocks
-  one name, and that stray quotes don't hide a flock.
+  one name, or its stray quote hides another in a note.
+- That every line of a list is empty, is the header, is a row that the log names, or lies within the
+  lines that a warning gives, by reading back the log of generated lists. So is that a header of
+  several lines stops the run.
+- That EST, MST and GMT are refused, and that every other IANA name gives its own zone. Each is tried.
 - That each schedule is saved under its own flock's name, never over the list, and is left whole by a
-  crash. test/run.sh also plans 900 flocks with the built program, alone and among 900 broken rows.
+  crash. test/run.sh also plans 900 flocks with the built program: alone, among 900 broken rows, and
+  with notes of two lines.
