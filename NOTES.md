@@ -1,10 +1,7 @@
 # Notes
 
 ## Open questions about the spec
-- **Should HST be refused too?** It's accepted, as the owner asked, and is right for Hawaii. But the
-  western Aleutians (America/Adak) show HST in winter and change their clocks, so a barn there that's
-  listed as HST is an hour off in summer, with no warning. So is a British barn that's listed as UTC,
-  GMT0 or Greenwich.
+None.
 
 ## Rules that must always hold
 1. My hens' day is never more than fifteen minutes longer than it was seven days earlier, unless the
@@ -13,11 +10,12 @@
    week's is compared with.
 2. Their day is never longer than my target, unless the natural day is, and then the lights add
    nothing. The exception is a day whose "on" is an early switch.
-3. The lights come on no later than sunrise and go off no earlier than sunset, with no dark gap. The
-   exception is an "off" that's an early switch, which can come before a sunset near midnight.
+3. The lights come on no later than sunrise and go off no earlier than sunset, with no dark gap, unless
+   a weekly timer leaves them off all day. The exception is an "off" that's an early switch, which can
+   come before a sunset near midnight.
 4. Their day keeps growing until it reaches my target, and doesn't fall below it afterward. There are
    two exceptions: the weekly limit of rule 1 wins over this rule, and an early switch can make a day
-   shorter than the one before.
+   shorter than the one before. On a weekly timer it grows in steps.
 5. A time that's written for the timer as HHMM reads back as the same minute.
 6. Every line of the log names its flock, so the office can see who hit the weekly limit or had days
    with no sunrise.
@@ -29,6 +27,11 @@
    that the log names, or lies within the lines that a warning gives.
 9. A flock that's planned gets exactly the schedule that it would without the checks for a row of
    several lines and for EST, MST and GMT. They only warn or refuse.
+10. If I set a weekly timer as each row says, and leave it alone until the next, rules 1 to 3 hold on
+    every day.
+11. With that timer, no day is shorter than the one before, unless it's at least at my target or the
+    weekly limit forces it. An early switch is the only exception.
+12. A daily flock gets exactly the file and log lines that it would if there were no weekly timers.
 
 An *early switch* is one that can't be moved out of the hour that repeats when clocks go back. HHMM
 can't name a moment in the second pass, so the timer switches in the first, and the log warns of that
@@ -42,9 +45,9 @@ about 23:30, as for a barn in Cairo.
 - The midnight sun counts as a day with no sunrise, like the polar night. The log says which it was.
 - Between 65 and 66 degrees north or south, a natural day of over 22 hours can outrun the weekly limit
   until midsummer, and then shrink. Holding it would break the limit, so the lit day dips for a few days.
-- The start date has no added light, unless the flock is already lit. From there the day grows by two
-  or three minutes daily, and not in weekly jumps. Where the sun sets another pace, the day follows
-  it, and the weekly limit repeats that pace a week later.
+- On a daily timer, the start date has no added light, unless the flock is already lit. From there the
+  day grows by two or three minutes daily, and not in weekly jumps. Where the sun sets another pace,
+  the day follows it, and the weekly limit repeats that pace a week later.
 - The extra light is split evenly between morning and evening, and an odd minute goes to the evening.
 - Sunrise and sunset are when the sun's upper edge is on a flat, sea-level horizon. Sunrise is rounded
   down to a minute and sunset up.
@@ -62,12 +65,14 @@ about 23:30, as for a barn in Cairo.
 - The log warns if mean solar noon on the start date is before 08:00 or from 16:00 on, which usually
   means a wrong time zone or sign of longitude. The flock is still planned.
 - A flock whose zone is exactly EST, MST or GMT is refused, and the log suggests a place and an Etc/
-  name. Every other IANA name is accepted.
+  name. Every other IANA name is accepted, including HST, UTC, GMT0 and Greenwich.
 - A flock's name can't be empty, begin with a dot, or have a slash, a backslash or a control character.
   It has to be UTF-8. Flocks whose names differ only in case are all refused.
 - Columns may come in any order and any case. Other columns, empty rows and spaces around a cell are
-  ignored. The whole run stops if one of the seven columns is missing or comes twice, or if the header
-  isn't valid CSV.
+  ignored. The whole run stops if one of the seven columns is missing or comes twice, if `timer` comes
+  twice, or if the header isn't valid CSV.
+- `timer` is empty, `daily` or `weekly`, in any case of letters, and anything else refuses the flock.
+  Without the column, or with an empty cell, the timer is daily.
 - A row is empty if its cells have nothing but spaces and line breaks, so it gets no warning even if it
   takes several lines. A line with only commas, spaces and a stray quote is empty too.
 - A line ends with LF or CR LF. A CR by itself doesn't end one.
@@ -77,3 +82,23 @@ about 23:30, as for a barn in Cairo.
   The note's own flock is then refused, though the list is valid CSV.
 - A season, with a spare day at each end, has to fit in the years 0000 to 9999.
 - A schedule is never saved over the list of flocks.
+
+For a weekly timer:
+- Weeks count from the start date. A day's *allowance* is the target, or fifteen minutes more than the
+  day a week earlier was lit, whichever is less. So the start date can have added light.
+- A *setting* covers consecutive days within a week. Either the lights are off, or they're on every 24
+  real hours for the least allowance among its days. That has to reach from their earliest sunrise to
+  their latest sunset, and noon stands for both in the polar night.
+- The day before's lights are kept if they have that length and reach that far. Otherwise the extra
+  light is split around that sunrise and sunset. The list doesn't say when the current lighting comes
+  on, so there are no lights to keep on the start date.
+- No setting leaves a day shorter than both its allowance and the day before. The one that covers the
+  most days is taken, from a week's first day and then from the first day that's left. Lights on wins
+  a tie.
+- The last week is planned whole and then cut, so `--days` changes no setting.
+- Only then is a switch moved out of a repeated hour, for that day alone. It's never moved to before
+  the sunset of a day whose lights were off.
+- The file has a row for the start date, and for each day whose `on` or `off` text differs from the day
+  before's. Lights that would be on for no time at all, with a target of 0:00, are written as off.
+- The log describes every day, counts the rows as `settings`, and warns of each row that isn't on a
+  week's first day. A week is seven solar days, even where the clocks skip or repeat a date.
