@@ -149,7 +149,7 @@ pub fn plan(flock: Flock, days: SeasonDays) -> List<Day> {
   season = List.filled_by(days, i => Day {
     start: flock.place.start_of_day(first + i),
     daylight: daylight[week + i],
-    lights: lights_around(daylight[week + i], lit[week + i]),
+    lights: sun.lights_around(daylight[week + i], lit[week + i]),
   })
 
   avoid_repeated_times(season, flock.zone)
@@ -173,20 +173,6 @@ fn first_day(flock: Flock) -> Int {
   }
 
   flock.place.day_at(flock.zone.start_of_day(flock.start) + (12h - 1us))
-}
-
-// Adds half of the extra light before sunrise and half after sunset. The span stays inside its
-// solar day, since a timer that got one day's "off" after the next day's "on" would leave that day
-// dark.
-fn lights_around(daylight: Span, lit: Length) -> Span {
-  require lit >= daylight.length()
-
-  claim result.length() == lit
-  claim result.from <= daylight.from and daylight.to <= result.to
-
-  extra = lit - daylight.length()
-  on = (daylight.from - extra / 2).clamp(0, per_day - lit)
-  Span { from: on, to: on + lit }
 }
 
 // When the clocks go back, an hour's times come twice, and a timer acts on the first. So HHMM can't

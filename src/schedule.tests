@@ -1,14 +1,5 @@
 import ./samples { AnyFlock, Barn }
 
-test "the extra light is split between morning and evening" {
-  expect lights_around(Span { from: 400, to: 1000 }, 661) == Span { from: 370, to: 1031 }
-}
-
-test "what doesn't fit at one end of the day goes to the other" {
-  expect lights_around(Span { from: 10, to: 1400 }, 1430) == Span { from: 0, to: 1430 }
-  expect lights_around(Span { from: 40, to: 1430 }, 1430) == Span { from: 10, to: 1440 }
-}
-
 test "the season begins on the start date, on either side of the date line" {
   flock = each(Barn.madison, Barn.otago, Barn.kiritimati, Barn.kashgar).flock("2027-09-01", "16")
   day = plan(flock, 1)[0]

@@ -19,6 +19,20 @@ pub data Span { from: Point, to: Point } where from <= to
 
 pub fn Span.length(self) -> Length { @to - @from }
 
+// Adds half of the extra light before sunrise and half after sunset. The span stays inside its
+// solar day, since a timer that got one day's "off" after the next day's "on" would leave that day
+// dark.
+pub fn lights_around(daylight: Span, lit: Length) -> Span {
+  require lit >= daylight.length()
+
+  claim result.length() == lit
+  claim result.from <= daylight.from and daylight.to <= result.to
+
+  extra = lit - daylight.length()
+  on = (daylight.from - extra / 2).clamp(0, per_day - lit)
+  Span { from: on, to: on + lit }
+}
+
 // The altitude of the sun's center, in degrees, when refraction shows its upper edge on the
 // horizon.
 const horizon = -0.833

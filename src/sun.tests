@@ -131,3 +131,12 @@ test "even on the shortest days, at the edges of the polar night" {
     }
   }
 }
+
+test "the extra light is split between morning and evening" {
+  expect lights_around(Span { from: 400, to: 1000 }, 661) == Span { from: 370, to: 1031 }
+}
+
+test "what doesn't fit at one end of the day goes to the other" {
+  expect lights_around(Span { from: 10, to: 1400 }, 1430) == Span { from: 0, to: 1430 }
+  expect lights_around(Span { from: 40, to: 1430 }, 1430) == Span { from: 10, to: 1440 }
+}
