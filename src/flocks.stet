@@ -9,7 +9,17 @@ import ./ramp { Goal }
 import ./sheet
 import ./sun { Latitude, Longitude, Place }
 
-pub data Flock { name: Text, place: Place, zone: Zone, start: time.Date, goal: Goal }
+// A daily timer has new times every day. A weekly one is set by hand, so its times have to last.
+pub type Timer = daily | weekly
+
+pub data Flock {
+  name: Text,
+  place: Place,
+  zone: Zone,
+  start: time.Date,
+  goal: Goal,
+  timer: Timer = :daily,
+}
 
 // A row's cells stay as text until `Row.flock`, so that a mistake affects only that row.
 data Cells {

@@ -59,3 +59,5 @@ pub fn AnyFlock.row(self, name: Str) -> Text {
 }
 
 pub fn AnyFlock.flock(self) -> Flock { flocks.read_rows(header + @row("any"))[0].flock() }
+
+pub fn on_weekly_timer(flock: Flock) -> Flock { Flock { ..flock, timer: :weekly } }

@@ -5,6 +5,7 @@ import ./flocks { Flock }
 import ./minutes { Length, per_day }
 import ./ramp { week }
 import ./sun { Point, Span }
+import ./weekly
 
 pub type SeasonDays = Int where it >= 1, "must be at least 1"
 
@@ -17,7 +18,10 @@ pub type Day {
   pub readonly daylight: Span,
   lights: Span,
   slide: Slide = 0,
+  // A weekly timer may leave the lights off. Then `lights` is just the daylight.
+  pub readonly are_lights_off: Bool = false,
 }
+  claim if @are_lights_off { @lights == @daylight }
   // The lights come on no later than sunrise, and go off no earlier than sunset.
   claim @lights.from + @slide <= @daylight.from and @daylight.to <= @lights.to + @slide
   // They're off by the day's end, so the next day's lights can come on as soon as it begins.
@@ -30,6 +34,9 @@ pub fn Day.lit(self) -> Length { @lights.length() }
 pub fn Day.moment_at(self, point: Point) -> Moment { @start + 1m * point }
 pub fn Day.lights_on(self) -> Moment { @moment_at(@lights.from) + 1m * @slide }
 pub fn Day.lights_off(self) -> Moment { @moment_at(@lights.to) + 1m * @slide }
+
+// A timer could take the same time for on and off to mean all day, so a dark day has neither.
+pub fn Day.has_switches(self) -> Bool { not @are_lights_off and @lit() > 0 }
 
 // However the lights slide, they're on for the day's lit length.
 pub proof fn lights_last_the_lit_length(day: Day) {
@@ -95,14 +102,19 @@ pub fn plan(flock: Flock, days: SeasonDays) -> List<Day> {
     }
   }
 
-  // The start date has no added light, unless the flock is already lit.
-  claim if succeeds {
+  // A daily timer never leaves the lights off. Its start date has no added light, unless the flock
+  // is already lit.
+  claim if succeeds and flock.timer is :daily {
+    every day in result { not day.are_lights_off }
+  }
+
+  claim if succeeds and flock.timer is :daily {
     result[0].lit() == max(result[0].natural(), min(flock.goal.current, flock.goal.target))
   }
 
   // The first week's fifteen minutes are spread evenly over its days, as far as the target and the
   // weekly limit allow.
-  claim if succeeds {
+  claim if succeeds and flock.timer is :daily {
     every i in 1..min(days, 7) {
       spec spread = result[0].lit() + 15 * i / 7
       spec limit = lit_before_start(flock, i - 7) + 15
@@ -112,7 +124,9 @@ pub fn plan(flock: Flock, days: SeasonDays) -> List<Day> {
 
   // So the hens get neither a jump nor a pause. If they're on their way to the target, have added
   // light, and weren't lit for less in the week before, each day gains two or three minutes.
-  claim if succeeds and every i in -7..0 { lit_before_start(flock, i) >= result[0].lit() } {
+  claim if succeeds
+      and flock.timer is :daily
+      and every i in -7..0 { lit_before_start(flock, i) >= result[0].lit() } {
     every i in 1..min(days, 8) {
       if result[i].natural() < result[i].lit() < flock.goal.target
           and (i == 1 or result[i - 1].natural() < result[i - 1].lit()) {
@@ -121,12 +135,12 @@ pub fn plan(flock: Flock, days: SeasonDays) -> List<Day> {
     }
   }
 
-  // The target is never passed, and is approached as fast as the limit allows.
+  // The target is never passed, and a daily timer approaches it as fast as the limit allows.
   claim if succeeds {
     every day in result { day.lit() <= flock.goal.target or day.lit() == day.natural() }
   }
 
-  claim if succeeds {
+  claim if succeeds and flock.timer is :daily {
     every i in 7..days {
       result[i].lit() >= min(flock.goal.target, result[i - 7].lit() + 15)
     }
@@ -137,6 +151,15 @@ pub fn plan(flock: Flock, days: SeasonDays) -> List<Day> {
   }
 
   if not fits_calendar(flock.start, days) { fail OffTheCalendar {} }
+  season = match flock.timer {
+    :daily => daily_season(flock, days)
+    :weekly => weekly_season(flock, days)
+  }
+
+  avoid_repeated_times(season, flock.zone)
+}
+
+fn daily_season(flock: Flock, days: SeasonDays) -> List<Day> {
   first = first_day(flock)
   daylight = List.filled_by(week + days, i => flock.place.daylight(first - week + i))
   lit = ramp.lit_lengths(daylight.map(span => span.length()), flock.goal)
@@ -146,13 +169,24 @@ pub fn plan(flock: Flock, days: SeasonDays) -> List<Day> {
     lit[week + i] == max(daylight[week + i].length(), min(flock.goal.target, allowed))
   }
 
-  season = List.filled_by(days, i => Day {
+  List.filled_by(days, i => Day {
     start: flock.place.start_of_day(first + i),
     daylight: daylight[week + i],
     lights: sun.lights_around(daylight[week + i], lit[week + i]),
   })
+}
 
-  avoid_repeated_times(season, flock.zone)
+// The last week is planned whole and then cut, so that the season's length changes no setting.
+fn weekly_season(flock: Flock, days: SeasonDays) -> List<Day> {
+  first = first_day(flock)
+  daylight = List.filled_by(week + days.round_up(week), i => flock.place.daylight(first - week + i))
+  lighting = weekly.lighting(daylight, flock.goal)
+  List.filled_by(days, i => Day {
+    start: flock.place.start_of_day(first + i),
+    daylight: daylight[week + i],
+    lights: lighting[week + i].lights else daylight[week + i],
+    are_lights_off: lighting[week + i].lights is none,
+  })
 }
 
 // How long the flock was lit on a day before its season. Day -1 is the eve of the start date.
@@ -178,7 +212,7 @@ fn first_day(flock: Flock) -> Int {
 // When the clocks go back, an hour's times come twice, and a timer acts on the first. So HHMM can't
 // name a moment in the second pass: the lights would switch an hour early.
 pub fn Day.switches_at_repeated_time(self, clocks: Zone) -> Bool {
-  @lit() > 0 and (is_repeat(@lights_on(), clocks) or is_repeat(@lights_off(), clocks))
+  @has_switches() and (is_repeat(@lights_on(), clocks) or is_repeat(@lights_off(), clocks))
 }
 
 // Returns whether the clocks have already shown the time that they show at this moment.
@@ -206,7 +240,10 @@ fn avoid_repeated_times(season: [Day], clocks: Zone) -> List<Day> {
 }
 
 spec fn is_same_but_for_slide(a: Day, b: Day) -> Bool {
-  a.start == b.start and a.daylight == b.daylight and a.lights == b.lights
+  a.start == b.start
+    and a.daylight == b.daylight
+    and a.lights == b.lights
+    and a.are_lights_off == b.are_lights_off
 }
 
 // Slides the lights as little as it can to keep both switches out of that second pass. If they have

@@ -1,4 +1,4 @@
-import ./samples { AnyFlock, Barn }
+import ./samples { AnyFlock, Barn, on_weekly_timer }
 
 test "the season begins on the start date, on either side of the date line" {
   flock = each(Barn.madison, Barn.otago, Barn.kiritimati, Barn.kashgar).flock("2027-09-01", "16")
@@ -88,4 +88,41 @@ test "even close to those latitudes" {
     place = sun.Place { latitude: hemisphere * F64(twentieths) / 20.0, longitude: 0.0 }
     expect_shrinks_only_beside_midnight_sun(Flock { ..flock, place })
   }
+}
+
+test "on a weekly timer the autumn flock starts with added light, and gains it a week at a time" {
+  days = plan(on_weekly_timer(Barn.madison.flock("2027-09-01", "16")), 365)
+  for i, day in days[..77] { expect day.lit() == 13 * 60 + 30 + 15 * (i / 7) }
+  expect days[77..].all(day => day.lit() == 960)
+}
+
+type UpToAYear = Int where 1 <= it <= 365
+
+test "a shorter season has the same settings" (any_flock: AnyFlock, days: UpToAYear) {
+  flock = on_weekly_timer(any_flock.flock())
+  expect plan(flock, days) == plan(flock, 400)[..days]
+}
+
+test "the last week may run past the calendar, since it's cut" {
+  expect plan(on_weekly_timer(Barn.otago.flock("9999-12-30", "16")), 1).size == 1
+}
+
+test "a weekly timer's switch is moved out of a repeated hour for that day alone" {
+  // Finland's clocks go back on the third day.
+  days = plan(on_weekly_timer(Barn.joensuu.flock("2027-10-29", "16", current: "16")), 7)
+  expect days.all(day => day.lights == days[0].lights)
+  expect days.map(day => day.slide != 0) == [false, false, true, false, false, false, false]
+}
+
+test "lights that stay off have no switch in a repeated hour, even if the sun rises in it" {
+  row = "troll,-72.01,2.53,Antarctica/Troll,2027-10-31,16,"
+  flock = flocks.read_rows(samples.header + row)[0].flock()
+  expect plan(flock, 1)[0].switches_at_repeated_time(flock.zone)
+  expect not plan(on_weekly_timer(flock), 1)[0].switches_at_repeated_time(flock.zone)
+}
+
+// A rule that only kept the day from shrinking could leave it short of the target for good.
+test "a weekly timer reaches the target in the end" (any_flock: AnyFlock) {
+  flock = on_weekly_timer(any_flock.flock())
+  expect plan(flock, 800)[799].lit() >= flock.goal.target
 }

@@ -43,13 +43,13 @@ fn row_for(day: Day, clocks: Zone) -> Row {
   claim if result.sunset is some(text) { is_time_of(text, day.clock_at(day.daylight.to, clocks)) }
 
   // The clocks show the written "on" no later than sunrise.
-  claim if day.lit() > 0 and can_be_written(day.lights_on(), clocks) {
+  claim if day.has_switches() and can_be_written(day.lights_on(), clocks) {
     day.lights_on() <= day.moment_at(day.daylight.from)
       and trips_timer(result.on_date, result.on, day.lights_on(), clocks)
   }
 
   // They show the written "off" no earlier than sunset.
-  claim if day.lit() > 0 and can_be_written(day.lights_off(), clocks) {
+  claim if day.has_switches() and can_be_written(day.lights_off(), clocks) {
     day.lights_off() >= day.moment_at(day.daylight.to)
       and trips_timer(result.off_date, result.off, day.lights_off(), clocks)
   }
@@ -75,8 +75,7 @@ fn row_for(day: Day, clocks: Zone) -> Row {
     lit: minutes.format_length(day.lit()),
   }
 
-  // A timer could take the same time for on and off to mean all day, so a dark day has neither.
-  if day.lit() > 0 {
+  if day.has_switches() {
     (row.on_date, row.on) = switch_cells(day.lights_on(), clocks)
     (row.off_date, row.off) = switch_cells(day.lights_off(), clocks)
   }
