@@ -84,7 +84,7 @@ fn plan_and_log(row: flocks.Row, options: Options) -> Bool {
 fn plan_and_save(flock: flocks.Flock, options: Options) {
   // What's saved is this flock's own plan, on its own clocks, and the log describes that plan.
   claim before io.save(_, text, _) {
-    text == timer_file.format(schedule.plan(flock, options.days), flock.zone)
+    text == timer_file.format(schedule.plan(flock, options.days), flock.zone, flock.timer)
   }
 
   claim before report.log_season(_, days) {
@@ -96,6 +96,6 @@ fn plan_and_save(flock: flocks.Flock, options: Options) {
   file: Path = "{options.folder.path()}/{flock.name}.csv"
   if io.is_same_file(file, options.list.path()) { fail WouldReplaceList {} }
   days = schedule.plan(flock, options.days)
-  io.save(file, timer_file.format(days, flock.zone))
+  io.save(file, timer_file.format(days, flock.zone, flock.timer))
   report.log_season(flock, days)
 }

@@ -105,7 +105,7 @@ fn expect_log_matches_files(rows: Str, days: Int) {
     expect listed.sum(flock => lines_of(flock.name, run.stderr).size) == run.stderr.lines().size
     for flock in listed {
       file = read_file("out/{flock.name}.csv") else panic("{flock.name} has no file")
-      expect file == timer_file.format(schedule.plan(flock, days), flock.zone)
+      expect file == timer_file.format(schedule.plan(flock, days), flock.zone, flock.timer)
 
       // The warnings about a flock's details name no days, and have their own test.
       expect lines_of(flock.name, run.stderr).filter(line => line.contains(" days="))

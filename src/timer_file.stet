@@ -2,6 +2,7 @@
 import csv
 import time
 import zone { Zone }
+import ./flocks { Timer }
 import ./minutes { per_hour }
 import ./schedule { Day }
 
@@ -16,18 +17,53 @@ data Row {
   on: Text? = none,
   off_date: Text? = none,
   off: Text? = none,
+  until: Text? = none,  // Only a weekly timer's file has this column.
 }
 
 Row is csv.Csv
 
-pub fn format(days: [Day], clocks: Zone) -> Text {
+pub fn format(days: [Day], clocks: Zone, timer: Timer) -> Text {
+  columns = csv.column_names<Row>().filter(name => name != "until" or timer is :weekly)
   var writer = csv.Writer.for_programs(',', line_ending: :lf)
-  writer.write_header<Row>()
-  for day in days {
-    writer.write_record(row_for(day, clocks)) catch e { panic("every cell is text: {e}") }
+  writer.write_row(columns)
+  writer.use_header(columns)
+  match timer {
+    :daily => for day in days { write(edit writer, row_for(day, clocks)) }
+    :weekly => for hold in holds(days, clocks) {
+      until = "{days[hold.last].date(clocks)}"
+      write(edit writer, Row { ..row_for(days[hold.first], clocks), until })
+    }
   }
 
   writer.take_text()
+}
+
+fn write(edit writer: csv.Writer, row: Row) {
+  writer.write_record(row) catch e { panic("every cell is text: {e}") }
+}
+
+// The days on which one row of a weekly timer's file holds, by their positions in the season.
+pub data Hold { first: Size, last: Size }
+
+// A timer knows only the times that it's set to. So a change of the clocks needs a new row, though
+// the lights keep their real hours, and a new week with the same times doesn't.
+pub fn holds(days: [Day], clocks: Zone) -> List<Hold> {
+  times = days.map(day => timer_times(day, clocks))
+  var found = List<Hold>()
+  for i in 0..days.size {
+    if edit found.last() is some(latest) and times[i] == times[i - 1] {
+      latest.last = i
+    } else {
+      found.push(Hold { first: i, last: i })
+    }
+  }
+
+  found
+}
+
+fn timer_times(day: Day, clocks: Zone) -> (Text?, Text?) {
+  row = row_for(day, clocks)
+  (row.on, row.off)
 }
 
 fn row_for(day: Day, clocks: Zone) -> Row {

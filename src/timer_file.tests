@@ -1,15 +1,19 @@
 import ./flocks { Flock }
 import ./ramp
-import ./samples { AnyFlock, Barn }
+import ./samples { AnyFlock, Barn, on_weekly_timer }
 import ./sun
 
+fn file_for(flock: Flock, days: Int) -> Text {
+  format(schedule.plan(flock, days), flock.zone, flock.timer)
+}
+
 fn rows(flock: Flock, days: Int) -> List<Text> {
-  format(schedule.plan(flock, days), flock.zone).lines()[1..].map(line => "{line}")
+  file_for(flock, days).lines()[1..].map(line => "{line}")
 }
 
 test "the times follow the clocks when they change, and the day's length doesn't" {
   flock = Barn.madison.flock("2027-11-06", "16", current: "16")
-  expect format(schedule.plan(flock, 2), flock.zone) == """
+  expect file_for(flock, 2) == """
     date,sunrise,sunset,natural,lit,on_date,on,off_date,off
     2027-11-06,0738,1744,10:06,16:00,2027-11-06,0441,2027-11-06,2041
     2027-11-07,0639,1643,10:04,16:00,2027-11-07,0341,2027-11-07,1941
@@ -74,7 +78,7 @@ fn start_of_minute(moment: Moment, clocks: Zone) -> Moment {
 // Compares every cell of a season's file with the plan, and with the sun on the row's own date.
 fn expect_file_follows(days: [Day], flock: Flock) {
   clocks = flock.zone
-  var file = csv.named_reader(format(days, clocks), ',')
+  var file = csv.named_reader(format(days, clocks, :daily), ',')
   for day in days {
     expect file.next()
     [date, sunrise, sunset, natural, lit, on_date, on, off_date, off] =
@@ -147,7 +151,7 @@ test "a timer that follows the file switches at the planned moments" (
   days = schedule.plan(flock, 365)
   expect not days.any(day => day.switches_at_repeated_time(flock.zone))
   expect_file_follows(days, flock)
-  expect_written_lights_cover_written_daylight(format(days, flock.zone), flock.zone)
+  expect_written_lights_cover_written_daylight(format(days, flock.zone, :daily), flock.zone)
 }
 
 test "so it does for any flock, except on the days that the log warns of" (any_flock: AnyFlock) {
@@ -173,7 +177,7 @@ test "and in the odd cases: no room to slide, clocks with odd seconds, the calen
 // It's excused only if the sun alone is up for so long that there's too little light to slide.
 fn expect_switches_in_order(flock: Flock, days: Int) {
   var latest: Moment? = none
-  for row in csv.rows(format(schedule.plan(flock, days), flock.zone), ',')[1..] {
+  for row in csv.rows(file_for(flock, days), ',')[1..] {
     [_, _, _, natural, _, on_date, on, off_date, off] = row else panic("a row has nine cells")
     if on.is_empty() { continue }
     daylight = minutes.parse_length(natural) else panic("that's a length")
@@ -203,4 +207,42 @@ test "a timer gets each day's off before the next day's on, wherever solar midni
       expect_switches_in_order(Flock { ..flock, place, goal }, 4)
     }
   }
+}
+
+test "a weekly timer's file has a row only where the times change" {
+  flock = on_weekly_timer(Barn.madison.flock("2027-09-01", "16"))
+  lines = file_for(flock, 365).lines().map(line => "{line}")
+  expect lines.size == 1 + 14
+  expect lines[..2] + lines[12..] == [
+    "date,sunrise,sunset,natural,lit,on_date,on,off_date,off,until",
+    "2027-09-01,0621,1933,13:12,13:30,2027-09-01,0612,2027-09-01,1942,2027-09-07",
+    "2027-11-10,0643,1639,9:56,16:00,2027-11-10,0341,2027-11-10,1941,2028-03-11",
+    "2028-03-12,0713,1902,11:49,16:00,2028-03-12,0441,2028-03-12,2041,2028-06-20",
+    "2028-06-21,0518,2041,15:23,16:00,2028-06-21,0500,2028-06-21,2100,2028-08-30",
+  ]
+}
+
+fn weekly_flock(row: Str) -> Flock {
+  on_weekly_timer(flocks.read_rows(samples.header + row)[0].flock())
+}
+
+test "its switches are empty while the lights stay off" {
+  expect rows(weekly_flock("Fen,52.20,0.10,Europe/London,2027-07-12,16:00,"), 28) == [
+    "2027-07-12,0452,2118,16:26,16:26,,,,,2027-07-22",
+    "2027-07-23,0506,2105,15:59,16:00,2027-07-23,0506,2027-07-23,2106,2027-08-08",
+  ]
+}
+
+test "and when they'd be on for no time at all" {
+  expect rows(on_weekly_timer(Barn.tromso.flock("2027-12-15", "0")), 10)
+    == ["2027-12-15,,,0:00,0:00,,,,,2027-12-24"]
+}
+
+test "a switch that's moved out of a repeated hour has a row for that one day" {
+  flock = on_weekly_timer(Barn.joensuu.flock("2027-10-29", "16", current: "16"))
+  expect rows(flock, 7).map(row => "{row.last_bytes(42)}") == [
+    "2027-10-29,0444,2027-10-29,2044,2027-10-30",
+    "2027-10-31,0400,2027-10-31,2000,2027-10-31",
+    "2027-11-01,0344,2027-11-01,1944,2027-11-04",
+  ]
 }
