@@ -246,3 +246,108 @@ test "a switch that's moved out of a repeated hour has a row for that one day" {
     "2027-11-01,0344,2027-11-01,1944,2027-11-04",
   ]
 }
+
+// What a keeper sets the timer to, with the dates on which it next switches.
+data SetTimer { on_date: Text, on: Text, off_date: Text, off: Text, until: Text }
+
+SetTimer is csv.Csv
+
+// A timer that's left alone acts on each date that its clock shows.
+fn next_date(date: Str, clocks: Zone) -> Text {
+  today = time.Date.read(date) else panic("that's a date")
+  tomorrow = today.plus_days(1) else panic("that's before the year 9999")
+  clocks.format("%F", clocks.start_of_day(tomorrow))
+}
+
+// Sets a timer as each row of a weekly file says, and leaves it alone until the next. Returns when
+// it has the lights on in each of the days, which it uses only for their dates.
+fn replay(file: Str, days: [Day], clocks: Zone) -> List<(Moment, Moment)?> {
+  written = csv.decode<SetTimer>(file, ',')
+  row_dates = csv.rows(file, ',')[1..].map(row => copy row[0])
+  dates = days.map(day => clocks.format("%F", day.start + 12h))
+  var switched = List<(Moment, Moment)?>(), next = 0, timer = copy written[0]
+  for i, date in dates {
+    // Where noon is close to midnight, two days can have one date when the clocks go back.
+    is_repeated = i > 0 and date == dates[i - 1]
+    if row_dates.get(next) == date and (i == 0 or date > timer.until or is_repeated) {
+      if i > 0 { expect timer.until == dates[i - 1] }
+      timer = copy written[next]
+      next += 1
+    } else if not timer.on.is_empty() {
+      timer.on_date = next_date(timer.on_date, clocks)
+      timer.off_date = next_date(timer.off_date, clocks)
+    }
+
+    if timer.on.is_empty() {
+      expect timer.on_date + timer.off_date + timer.off == ""
+      switched.push(none)
+    } else {
+      on = when_timer_acts(timer.on_date, timer.on, clocks)
+      switched.push((on, when_timer_acts(timer.off_date, timer.off, clocks)))
+    }
+  }
+
+  expect next == written.size and timer.until == dates.last()
+  switched
+}
+
+// Checks what the hens get from that timer against the sun, and rules 10 and 11 of NOTES.md.
+fn expect_set_timer_keeps_the_rules(flock: Flock, season: Int) {
+  (clocks, target) = (flock.zone, flock.goal.target)
+  days = schedule.plan(flock, season)
+  first = flock.place.day_at(days[0].start)
+  var lit =
+    List.filled_by(7, i => max(flock.place.daylight(first - 7 + i).length(), flock.goal.current))
+  for i, switched in replay(format(days, clocks, :weekly), days, clocks) {
+    day = days[i]
+    daylight = flock.place.daylight(first + i)
+    var length = daylight.length()
+    if switched is some((on, off)) {
+      planned =
+        (start_of_minute(day.lights_on(), clocks), start_of_minute(day.lights_off(), clocks))
+      expect on <= planned.0 and off <= planned.1
+
+      // An early switch is the one exception, and happens on just the days that the log warns of.
+      expect ((on, off) != planned) == day.switches_at_repeated_time(clocks)
+      expect day.lights_on() <= day.start + 1m * daylight.from
+      expect day.lights_off() >= day.start + 1m * daylight.to
+      length = (day.lights_off() - day.lights_on()).seconds() / 60
+    } else {
+      expect not day.switches_at_repeated_time(clocks)
+    }
+
+    expect length == day.lit()
+    expect length <= min(target, lit[i] + 15) or length == daylight.length()
+    expect length >= lit[i + 6] or length >= target or length >= lit[i] + 15
+    lit.push(length)
+  }
+}
+
+test "a weekly timer that's set by the file keeps the rules on every day" (any_flock: AnyFlock) {
+  expect_set_timer_keeps_the_rules(on_weekly_timer(any_flock.flock()), 365)
+}
+
+test "so it does in the awkward barns, whenever the season starts" {
+  start = "2027-{each(1..=12).zero_pad(2)}-11"
+  (target, current) = each(("16", ""), ("14", "18"), ("24", "23"))
+  flock = each(Barn.all).flock(start, target, current)
+  expect_set_timer_keeps_the_rules(on_weekly_timer(flock), 365)
+}
+
+test "and where the clocks are odd, or leave no room to slide" {
+  flock = weekly_flock(
+    each(
+      "troll,-72.01,2.53,Antarctica/Troll,2027-10-20,22,22",
+      "azores,37.74,-25.67,Atlantic/Azores,2027-10-20,24,24",
+      "anchorage,61.22,-149.9,America/Anchorage,2027-10-20,23:30,23:30",
+      "sunset in the repeated hour,43,140,America/Chicago,2027-10-20,10,",
+      "two days with one date,43,85,America/Chicago,2027-10-20,16,",
+      "a date with no day,43,85,America/Chicago,2028-03-01,16,16",
+      "monrovia,6.3,-10.8,Africa/Monrovia,1971-12-20,16,",
+      "samoa,-13.83,-171.77,Pacific/Apia,2011-12-20,16,16",
+      "first,1.87,-157.43,Pacific/Kiritimati,0000-01-02,24,24",
+      "last,1.87,-157.43,Pacific/Kiritimati,9999-12-01,24,24",
+    )
+  )
+  expect_set_timer_keeps_the_rules(flock, 30)
+}
