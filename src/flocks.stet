@@ -12,14 +12,7 @@ import ./sun { Latitude, Longitude, Place }
 // A daily timer has new times every day. A weekly one is set by hand, so its times have to last.
 pub type Timer = daily | weekly
 
-pub data Flock {
-  name: Text,
-  place: Place,
-  zone: Zone,
-  start: time.Date,
-  goal: Goal,
-  timer: Timer = :daily,
-}
+pub data Flock { name: Text, place: Place, zone: Zone, start: time.Date, goal: Goal, timer: Timer }
 
 // A row's cells stay as text until `Row.flock`, so that a mistake affects only that row.
 data Cells {
@@ -30,6 +23,7 @@ data Cells {
   start: Text,
   target: Text,
   current: Text,
+  timer: Text,  // This is the one column that a list may leave out.
 }
 
 Cells is csv.Csv
@@ -69,6 +63,7 @@ pub table Mistake | message: LogLine {
   start           | "start must be a date, such as 2027-09-01"
   target          | "target must be a length from 0:00 to 24:00, such as 16:00"
   current         | "current must be empty, or a length from 0:00 to 24:00, such as 14:00"
+  timer           | "timer must be empty, daily or weekly"
 }
 
 // People write these for clocks that change, but to IANA they're zones whose clocks never do.
@@ -98,7 +93,7 @@ pub fn read_rows(text: Str) -> List<Row> {
   header = sheet.header(text)
   columns: List<Text> = header.cells.map(name => unicode.trim(name).lower_ascii())
   for name in csv.column_names<Cells>() {
-    if not columns.has(name) { fail MissingColumn { name } }
+    if not columns.has(name) and name != "timer" { fail MissingColumn { name } }
     if columns.count(column => column == name) > 1 { fail RepeatedColumn { name } }
   }
 
@@ -124,6 +119,7 @@ fn by_column(cells: [Text], columns: [Text]) -> Cells {
     start: cell_under("start", cells, columns),
     target: cell_under("target", cells, columns),
     current: cell_under("current", cells, columns),
+    timer: if columns.has("timer") { cell_under("timer", cells, columns) } else { "" },
   }
 }
 
@@ -159,12 +155,14 @@ pub fn Row.flock(self) -> Flock {
   start = time.Date.parse(@cells.start) else fail Mistake.start
   target = minutes.parse_length(@cells.target) else fail Mistake.target
   current = parse_current(@cells.current) else fail Mistake.current
+  timer = parse_timer(@cells.timer) else fail Mistake.timer
   Flock {
     name: @name(),
     place: Place { latitude, longitude },
     zone: clocks,
     start,
     goal: Goal { target, current },
+    timer,
   }
 }
 
@@ -187,4 +185,8 @@ fn load_zone(name: Str) -> Zone {
 
 fn parse_current(text: Str) -> minutes.Length? {
   if text.is_empty() { 0 } else { minutes.parse_length(text) }
+}
+
+fn parse_timer(text: Str) -> Timer? {
+  if text.is_empty() { :daily } else { Timer.from_name(text.lower_ascii()) }
 }

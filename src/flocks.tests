@@ -283,3 +283,23 @@ test "just EST, MST and GMT are refused, and every other IANA name gives its own
     "a,0,0,{each("est", "CST", "PST", "GMT+5")},2027-09-01,16,"
   ) fails Mistake.time_zone
 }
+
+fn read_timer(cell: Str, column: Int = 7) -> Timer {
+  text =
+    with_cell(header.trim(), column, " Timer") + with_cell("a,0,0,UTC,2027-09-01,16,", column, cell)
+  read_rows(text)[0].flock().timer
+}
+
+test "a timer is daily unless its column says weekly" {
+  expect read_flock("a,0,0,UTC,2027-09-01,16,").timer == :daily
+  expect read_timer(each("", " ", "daily", "DAILY")) == :daily
+  expect read_timer(each("weekly", "Weekly", " wEEKLY "), column: each(0..=7)) == :weekly
+}
+
+test "any other timer is a mistake" {
+  expect read_timer(each("monthly", "week", "weekly timer", "7")) fails Mistake.timer
+}
+
+test "the timer's column may not come twice" {
+  expect read_rows("{header.trim()},timer,Timer\n") fails RepeatedColumn { name: "timer" }
+}

@@ -470,3 +470,35 @@ test "a timer that stays on standard time can still be listed" with scenarios {
       == "2027-09-01,0530,1841,13:11,13:11,2027-09-01,0530,2027-09-01,1841"
   })
 }
+
+const header_with_timer = "{header.trim()},timer\n"
+
+test "a list may mix timers, and a daily flock gets what it would without the column"
+    with scenarios {
+  rest = ",43,-89,America/Chicago,2027-09-01,16:00,"
+  with_flocks("North{rest}\nEast{rest}\n", () => {
+    rows = "North{rest},\nSouth{rest},monthly\nEast{rest},DAILY\nWest{rest}, weekly \n"
+    write_file("mixed.csv", header_with_timer + rows)
+    run = run_command("mixed.csv out --days 14")
+    expect (run.exit_code, run.stdout) == (1, "planned 3 of 4 flocks\n")
+    expect lines_of("South", run.stderr)
+      == ["error: not planned: timer must be empty, daily or weekly line=3"]
+    expect read_file("out/South.csv") is none
+    expect count_days("out/West.csv") == 2
+
+    without = run_command("flocks.csv without --days 14")
+    for daily in ["North", "East"] {
+      expect count_days("out/{daily}.csv") == 14
+      expect read_file("out/{daily}.csv") == read_file("without/{daily}.csv")
+      expect lines_of(daily, run.stderr) == lines_of(daily, without.stderr)
+    }
+  })
+}
+
+test "two columns for the timer stop the run" with scenarios {
+  with_flocks("", () => {
+    row = "North,43,-89,America/Chicago,2027-09-01,16:00,,weekly,daily\n"
+    write_file("flocks.csv", "{header.trim()},timer,Timer\n{row}")
+    expect run_command("flocks.csv out --days 14") == refusal("two columns are called timer")
+  })
+}
