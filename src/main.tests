@@ -3,6 +3,7 @@ import csv
 import server/scenarios {
   CommandResult, check_concurrent, main_host, read_file, run_command, write_file,
 }
+import time
 import ./minutes
 import ./samples { AnyFlock, Barn, header, with_cell }
 
@@ -500,5 +501,75 @@ test "two columns for the timer stop the run" with scenarios {
     row = "North,43,-89,America/Chicago,2027-09-01,16:00,,weekly,daily\n"
     write_file("flocks.csv", "{header.trim()},timer,Timer\n{row}")
     expect run_command("flocks.csv out --days 14") == refusal("two columns are called timer")
+  })
+}
+
+// Plans one flock for a weekly timer, and expects these lines in the log.
+fn expect_weekly_log(name: Str, cells: Str, days: Int, expected: [Str]) {
+  with_flocks("", () => {
+    write_file("flocks.csv", "{header_with_timer}{name},{cells},weekly\n")
+    run = run_command("flocks.csv out --days {days}")
+    expect (run.exit_code, run.stdout) == (0, "planned 1 of 1 flock\n")
+    expect lines_of(name, run.stderr).join("\n") == expected.join("\n")
+  })
+}
+
+test "a weekly flock's log counts its settings, and warns of those in midweek" with scenarios {
+  cells = "43.07,-89.40,America/Chicago,2027-09-01,16:00,"
+  expect_weekly_log("Hill Barn", cells, 365, [
+    `info: hit the weekly limit from="2027-09-01" to="2027-11-09" days=70`,
+    `warn: the timer needs setting in midweek date="2027-11-07"`,
+    `warn: the timer needs setting in midweek date="2028-03-12"`,
+    `info: planned days=365 settings=14 target_reached="2027-11-10"`,
+  ])
+  expect_weekly_log("Hill Barn", cells, 10, [
+    `info: hit the weekly limit from="2027-09-01" to="2027-09-10" days=10`,
+    `info: planned days=10 settings=2 target_reached=never`,
+  ])
+}
+
+test "that includes lights that come back on, and a change of the clocks" with scenarios {
+  expect_weekly_log("Fen", "52.20,0.10,Europe/London,2027-07-12,16:00,", 28, [
+    `warn: the timer needs setting in midweek date="2027-07-23"`,
+    `info: planned days=28 settings=2 target_reached="2027-07-12"`,
+  ])
+  expect_weekly_log("Lit", "43.07,-89.40,America/Chicago,2027-11-01,16:00,16:00", 28, [
+    `warn: the timer needs setting in midweek date="2027-11-07"`,
+    `info: planned days=28 settings=2 target_reached="2027-11-01"`,
+  ])
+}
+
+test "it still describes the days that have no row" with scenarios {
+  expect_weekly_log("Fjord Farm", "69.65,18.96,Europe/Oslo,2027-12-01,16:00,15:00", 35, [
+    `info: hit the weekly limit from="2027-12-01" to="2027-12-21" days=21`,
+    `warn: no sunrise: polar night from="2027-12-01" to="2028-01-04" days=35`,
+    `info: planned days=35 settings=4 target_reached="2027-12-22"`,
+  ])
+  expect_weekly_log("Fen", "52.20,0.10,Europe/London,2027-01-12,16:00,", 365, [
+    `info: hit the weekly limit from="2027-01-12" to="2027-05-20" days=129`,
+    `warn: the timer needs setting in midweek date="2027-07-23"`,
+    `warn: the timer needs setting in midweek date="2027-10-31"`,
+    `info: planned days=365 settings=3 target_reached="2027-05-21"`,
+  ])
+}
+
+test "its count and its warnings are those of the saved file" (
+  barn: Barn,
+  days_later: u16,
+  target: minutes.Length,
+  days: UpToTwoYears,
+) with scenarios {
+  start = time.Date.from_day_number(10_000 + Int(days_later))
+  with_flocks("", () => {
+    row = barn.row("{start}", minutes.format_length(target))
+    write_file("flocks.csv", "{header_with_timer}{row.trim()},weekly\n")
+    log = lines_of(barn.name, run_command("flocks.csv out --days {days}").stderr)
+    file = read_file("out/{barn.name}.csv") else panic("it was planned")
+    dates =
+      csv.rows(file, ',')[1..].map(cells => time.Date.read(cells[0]) else panic("it's a date"))
+    midweek = dates.filter(date => time.days_between(start, date) % 7 != 0)
+    expect log.filter(line => line.contains("midweek"))
+      == midweek.map(date => "warn: the timer needs setting in midweek date=\"{date}\"")
+    expect log[log.size - 1].starts_with("info: planned days={days} settings={dates.size} ")
   })
 }

@@ -1,8 +1,10 @@
 // Tells the office about a flock's row and season. The caller tags these lines with the flock.
 import logging
 import ./flocks { Flock }
+import ./ramp { week }
 import ./schedule { Day }
 import ./sun
+import ./timer_file { Hold }
 
 // What the office wants to know about a day.
 table Event     | level: logging.Level | message: LogLine {
@@ -14,7 +16,7 @@ table Event     | level: logging.Level | message: LogLine {
 
 fn Event.happens_on(self, day: Day, flock: Flock) -> Bool {
   match self {
-    // Nothing but the limit keeps a day short of its target.
+    // It's the limit that keeps a day short of its target, even if a weekly timer can't use it all.
     :weekly_limit => day.lit() < flock.goal.target
     :polar_night => day.sunrise() is none and day.natural() == 0
     :midnight_sun => day.sunrise() is none and day.natural() > 0
@@ -74,7 +76,28 @@ pub fn log_season(flock: Flock, days: [Day]) {
     none => "never"
   }
 
-  logging.info("planned", [("days", "{days.size}"), ("target_reached", reached)])
+  match flock.timer {
+    :daily => logging.info("planned", [("days", "{days.size}"), ("target_reached", reached)])
+    :weekly => {
+      holds = timer_file.holds(days, flock.zone)
+      warn_of_midweek_settings(holds, days, flock)
+      logging.info("planned", [
+        ("days", "{days.size}"),
+        ("settings", "{holds.size}"),
+        ("target_reached", reached),
+      ])
+    }
+  }
+}
+
+// A keeper who sees to the timer on one day of the week would miss these.
+fn warn_of_midweek_settings(holds: [Hold], days: [Day], flock: Flock) {
+  for hold in holds {
+    if hold.first % week == 0 { continue }
+    logging.warn("the timer needs setting in midweek", [
+      ("date", "{days[hold.first].date(flock.zone)}"),
+    ])
+  }
 }
 
 // Nothing in the list says whether the later lines are a note, or flocks between two stray quotes.
