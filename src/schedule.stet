@@ -146,6 +146,16 @@ pub fn plan(flock: Flock, days: SeasonDays) -> List<Day> {
     }
   }
 
+  // On a weekly timer, a day that's short of the target is no shorter than the one before, unless
+  // it already has all that the weekly limit allows.
+  claim if succeeds and flock.timer is :weekly {
+    every i in 0..days {
+      spec day_before = if i >= 1 { result[i - 1].lit() } else { lit_before_start(flock, -1) }
+      spec week_before = if i >= 7 { result[i - 7].lit() } else { lit_before_start(flock, i - 7) }
+      result[i].lit() >= min(flock.goal.target, min(day_before, week_before + 15))
+    }
+  }
+
   claim if succeeds {
     every day in result { day.lit() >= min(flock.goal.current, flock.goal.target) }
   }

@@ -48,6 +48,26 @@ pub data Hold { first: Size, last: Size }
 // A timer knows only the times that it's set to. So a change of the clocks needs a new row, though
 // the lights keep their real hours, and a new week with the same times doesn't.
 pub fn holds(days: [Day], clocks: Zone) -> List<Hold> {
+  // Each day is in just one of them, in order.
+  claim every hold in result { hold.first <= hold.last < days.size }
+  claim if not days.is_empty() {
+    not result.is_empty() and result[0].first == 0 and result[result.size - 1].last == days.size - 1
+  }
+
+  claim every k in 1..result.size { result[k].first == result[k - 1].last + 1 }
+
+  // A timer that's left alone has each day's own times, and no row repeats the day before's.
+  claim every hold in result {
+    every i in hold.first..=hold.last {
+      timer_times(days[i], clocks) == timer_times(days[hold.first], clocks)
+    }
+  }
+
+  claim every hold in result {
+    hold.first == 0
+      or timer_times(days[hold.first], clocks) != timer_times(days[hold.first - 1], clocks)
+  }
+
   times = days.map(day => timer_times(day, clocks))
   var found = List<Hold>()
   for i in 0..days.size {
@@ -62,6 +82,8 @@ pub fn holds(days: [Day], clocks: Zone) -> List<Hold> {
 }
 
 fn timer_times(day: Day, clocks: Zone) -> (Text?, Text?) {
+  claim result.0 == row_for(day, clocks).on and result.1 == row_for(day, clocks).off
+
   row = row_for(day, clocks)
   (row.on, row.off)
 }
@@ -78,14 +100,18 @@ fn row_for(day: Day, clocks: Zone) -> Row {
 
   claim if result.sunset is some(text) { is_time_of(text, day.clock_at(day.daylight.to, clocks)) }
 
+  claim if day.are_lights_off or day.lit() == 0 {
+    result.on_date is none and result.on is none and result.off_date is none and result.off is none
+  }
+
   // The clocks show the written "on" no later than sunrise.
-  claim if day.has_switches() and can_be_written(day.lights_on(), clocks) {
+  claim if not day.are_lights_off and day.lit() > 0 and can_be_written(day.lights_on(), clocks) {
     day.lights_on() <= day.moment_at(day.daylight.from)
       and trips_timer(result.on_date, result.on, day.lights_on(), clocks)
   }
 
   // They show the written "off" no earlier than sunset.
-  claim if day.has_switches() and can_be_written(day.lights_off(), clocks) {
+  claim if not day.are_lights_off and day.lit() > 0 and can_be_written(day.lights_off(), clocks) {
     day.lights_off() >= day.moment_at(day.daylight.to)
       and trips_timer(result.off_date, result.off, day.lights_off(), clocks)
   }
