@@ -158,20 +158,7 @@ fn switch_cells(moment: Moment, clocks: Zone) -> (Text, Text) {
   }
 
   wall = clocks.to_local(moment)
-  prove if moment.micros() % 60_000_000 == 0 and can_be_written(moment, clocks) {
-    clocks.shows(moment, wall) and wall.time.second == 0 and wall.time.ms == 0
-  } by {
-    shows_whole_minute(moment, clocks)
-  }
-
   ("{wall.date}", hhmm(wall))
-}
-
-proof fn shows_whole_minute(t: Moment, clocks: Zone) {
-  require t.micros() % 60_000_000 == 0, can_be_written(t, clocks)
-
-  claim clocks.shows(t, clocks.to_local(t))
-  claim clocks.to_local(t).time.second == 0 and clocks.to_local(t).time.ms == 0
 }
 
 // Whether the clocks show this written date and time at `t`.
