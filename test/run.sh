@@ -69,3 +69,18 @@ awk 'BEGIN {
   }
 }' > warnings
 [ "$(sort log warnings)" = "$(sort log-noted)" ] || fail "the notes didn't add just their warnings"
+
+# Putting every other flock on a weekly timer changes nothing for the rest.
+awk 'NR == 1 { print $0 ",timer"; next } { print $0 (NR % 2 ? ",weekly" : ",daily") }' flocks.csv > timers.csv
+"$PROGRAM" timers.csv timers > summary 2> log-timers || fail "timers failed the run: $(cat log-timers)"
+[ "$(cat summary)" = "planned 900 of 900 flocks" ] || fail "wrong summary: $(cat summary)"
+diff -r -x '*[13579].csv' out timers
+daily='[02468]"$'
+[ "$(grep "$daily" log | sort)" = "$(grep "$daily" log-timers | sort)" ] || fail "a daily log changed"
+if grep -Ev "$whole_line" log-timers; then fail "those lines aren't whole and tagged"; fi
+
+# Each weekly flock's line in the log counts the rows of its own file.
+awk 'FNR > 1 { rows[FILENAME]++ } END { for (file in rows) print file, rows[file] }' timers/*[13579].csv > saved
+sed -n 's|^info: planned days=365 settings=\([0-9]*\) .* flock="\(.*\)"$|timers/\2.csv \1|p' log-timers > logged
+[ "$(wc -l < logged)" -eq 450 ] || fail "some weekly flocks aren't in the log"
+[ "$(sort saved)" = "$(sort logged)" ] || fail "the log's settings aren't the files' rows"
