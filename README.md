@@ -13,7 +13,8 @@ Build it with `stet build`, which writes tmp/main. List the flocks in a CSV file
     Fjord Farm,69.65,18.96,Europe/Oslo,2027-10-15,16:00,14:00
 
 South and west are negative. `current` is how long the flock's day is lit now, and is empty if it
-has only daylight. Then run:
+has only daylight. The list may also have a `timer` column: empty or `daily` for a timer that takes new
+times every day, or `weekly` for one that's set by hand. Then run:
 
     tmp/main sample.csv tmp/schedules 2> tmp/plan.log
 
@@ -21,7 +22,8 @@ That plans 365 days from each flock's start date, or another number with `--days
 if every flock was planned, with 1 if some weren't, and with 2 if it couldn't start. A flock that
 isn't planned keeps any schedule that an earlier run saved.
 
-**The schedules.** Each flock gets a file, such as `tmp/schedules/Hill Barn.csv`, with a row a day:
+**The schedules.** Each flock gets a file, such as `tmp/schedules/Hill Barn.csv`. For a daily timer it
+has a row a day:
 
     date,sunrise,sunset,natural,lit,on_date,on,off_date,off
     2027-09-01,0621,1933,13:12,13:12,2027-09-01,0621,2027-09-01,1933
@@ -30,6 +32,30 @@ isn't planned keeps any schedule that an earlier run saved.
 Times are HHMM on the barn's clocks, including daylight saving. `natural` and `lit` are real hours and
 minutes. `on` and `off` have their own dates, as either can cross midnight, and are empty on a day
 with no light at all. `sunrise` and `sunset` are empty when there isn't one.
+
+**If you set your timer by hand,** ask to be listed as `weekly`. Your file then has a row only where the
+timer needs changing, and one more column, `until`:
+
+    date,sunrise,sunset,natural,lit,on_date,on,off_date,off,until
+    2027-07-12,0452,2118,16:26,16:26,,,,,2027-07-22
+    2027-07-23,0506,2105,15:59,16:00,2027-07-23,0506,2027-07-23,2106,2027-08-08
+
+- Set the timer to a row's `on` and `off`, and leave it alone through the `until` date. Here the lights
+  are on from 05:06 to 21:06 every day from 23 July to 8 August.
+- Do that once the lights have gone off under the last row, and before the new `on`. That's usually
+  the evening before `date`. `on_date` and `off_date` say when the new times first apply.
+- If `on` and `off` are empty, keep the lights off, as here from 12 to 22 July. The hens have just the
+  daylight. That can last for months in spring and summer, while the sun lengthens the day by itself.
+- If `on` and `off` are the same time, keep the lights on around the clock.
+- Keep the timer's own clock on the barn's time. When the clocks change, change it too, and use the row
+  for that day. Its times are an hour different, so that the hens notice nothing.
+- Most rows fall on the same day of the week as your start date, but not all, so look at each `until`.
+  Don't skip a row or use one early.
+- `sunrise`, `sunset`, `natural` and `lit` are for the row's own `date`. The last row's `until` is just
+  the end of the season, so ask for a longer schedule before then.
+
+Don't copy one row a week from a daily file instead. That can miss sunrise or sunset, and lengthen the
+day too fast.
 
 **The log** goes to standard error. Flocks' lines are mixed, and each ends with its flock's name:
 
@@ -40,6 +66,13 @@ with no light at all. `sunrise` and `sunset` are empty when there isn't one.
 
 So `grep 'weekly limit' tmp/plan.log` lists who hit the limit, `grep 'no sunrise' tmp/plan.log` who had
 days with no sunrise, and `grep 'not planned' tmp/plan.log` whose details need mending.
+
+A weekly flock's log still describes every day, and any day that's short of the target counts as at the
+limit, even with the lights off. Its `planned` line gives its number of rows as `settings`, and each row
+that isn't on a week's first day gets a warning:
+
+    warn: the timer needs setting in midweek date="2027-07-23" flock="Fen"
+    info: planned days=28 settings=2 target_reached="2027-07-12" flock="Fen"
 
 **Notes with line breaks.** The list may have other columns, such as notes, and a quoted cell may have
 line breaks. So the program can't always tell a note from a flock. Here, two stray quotes make South
@@ -72,7 +105,7 @@ timer that stays on standard time all year, use one of these:
 The sign in those names is the opposite of the usual one: Etc/GMT+5 is five hours *behind* Greenwich.
 
 The time zones are built in (IANA 2026f), so rebuild with newer ones when a member's country changes
-its clocks. NOTES.md has the open questions and the finer rules.
+its clocks. NOTES.md has the finer rules, such as how a weekly timer's settings are chosen.
 
 ## What's proved
 
@@ -83,14 +116,16 @@ computes. A timer can be early on a day when the log warns that the clocks go ba
   natural length. The first week is compared with the daylight or current lighting before the start.
 - A day is lit for no longer than the target, or else for just its natural length.
 - The lights are on for one unbroken span of that length, from no later than sunrise to no earlier than
-  sunset.
+  sunset. Only a weekly timer may leave them off instead, and then the day has just its natural length.
 - The first day has the first mean solar noon since the start date began. Each later day starts 24
   hours after the last, and its lights don't come on until the last day's have gone off.
-- The start date is lit for its natural length, or for the current lighting, up to the target, if
-  that's longer. The first week's fifteen minutes are spread evenly over its days, except where the
-  sun, the target or the weekly limit sets the length.
-- After the first week, each day gains the full fifteen minutes on the week before, or is at least at
-  the target. No day is shorter than the current lighting, unless the target is.
+- No day is shorter than the current lighting, unless the target is.
+- On a daily timer, the start date is lit for its natural length, or for the current lighting, up to
+  the target, if that's longer. The first week's fifteen minutes are spread evenly over its days,
+  except where the sun, the target or the weekly limit sets the length. After that, each day gains the
+  full fifteen minutes on the week before, or is at least at the target.
+- On a weekly timer, no day is shorter than the one before, unless it's at least at the target, or has
+  gained at least fifteen minutes on the week before. That it reaches the target is only tested.
 
 **The file.** What's saved for a flock is its own plan, on its own clocks, and these proofs go as far as
 the cells of each row:
@@ -100,7 +135,11 @@ the cells of each row:
 - The clocks show `on_date` and `on` at the planned moment, no later than sunrise, and `off_date` and
   `off` at the planned moment, no earlier than sunset. They don't show either one earlier, unless a
   switch that day is in the second pass of a repeated hour. This covers the years 1 to 9998, on clocks
-  that are a whole number of minutes from UTC, as all have been since 1972.
+  that are a whole number of minutes from UTC, as all have been since 1972. A day whose lights
+  stay off has none of those four cells.
+- For a weekly timer, the season is split into runs of days, with none left out. Each day of a run has
+  the same `on` and `off` as its first, and a new run begins only where they change. Writing one row
+  for each run, and its `until`, is only tested.
 
 **The list and the log.**
 
@@ -122,10 +161,15 @@ the cells of each row:
   to pole, and against a look at every minute of the day. So is when mean solar noon is at a longitude.
 - Joining the cells into CSV, and the text of `natural` and `lit`. Every column of the file is replayed
   as a timer would, for generated places, time zones and goals, with start dates from 1970 to 2150.
+- That a weekly timer gets the settings that last longest, placed as NOTES.md says, against a slow
+  model. So is that `--days` changes none of them.
+- That a timer that's set by a weekly file, and left alone between rows, switches at the planned
+  moments and keeps the rules above, early switches aside. It's replayed for generated flocks. So is
+  that the log's `settings` and midweek warnings match the file.
 - That a switch is moved out of a repeated hour, and that the log warns on the days that it isn't. So is
   that a timer gets each "off" before the next "on", unless the sun is up for over 20 hours that day.
-- That a day is never shorter than the one before, except as daylight shrinks toward the target, or
-  where the weekly limit forces it, just short of the midnight sun. NOTES.md explains that.
+- That on a daily timer a day is never shorter than the one before, except as daylight shrinks toward
+  the target, or where the weekly limit forces it, just short of the midnight sun. NOTES.md explains that.
 - Which days the log counts as at the weekly limit or without a sunrise, and its dates and tags. It's
   compared with the saved files of generated flocks.
 - Reading the header, cells with line breaks, and the values in a row, in generated layouts. So is that
@@ -136,5 +180,5 @@ the cells of each row:
   several lines stops the run.
 - That EST, MST and GMT are refused, and that every other IANA name gives its own zone. Each is tried.
 - That each schedule is saved under its own flock's name, never over the list, and is left whole by a
-  crash. test/run.sh also plans 900 flocks with the built program: alone, among 900 broken rows, and
-  with notes of two lines.
+  crash. test/run.sh also plans 900 flocks with the built program: alone, among 900 broken rows,
+  with notes of two lines, and with half of them on weekly timers.
