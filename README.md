@@ -48,7 +48,7 @@ timer needs changing, and one more column, `until`:
   daylight. That can last for months in spring and summer, while the sun lengthens the day by itself.
 - If `on` and `off` are the same time, keep the lights on around the clock.
 - Keep the timer's own clock on the barn's time. When the clocks change, change it too, and use the row
-  for that day. Its times are an hour different, so that the hens notice nothing.
+  for that day. Its times make up for the change, so that the hens notice nothing.
 - Most rows fall on the same day of the week as your start date, but not all, so look at each `until`.
   Don't skip a row or use one early.
 - `sunrise`, `sunset`, `natural` and `lit` are for the row's own `date`. The last row's `until` is just
