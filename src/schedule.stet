@@ -191,6 +191,9 @@ fn weekly_season(flock: Flock, days: SeasonDays) -> List<Day> {
   first = first_day(flock)
   daylight = List.filled_by(week + days.round_up(week), i => flock.place.daylight(first - week + i))
   lighting = weekly.lighting(daylight, flock.goal)
+
+  // The claims of `plan` about the first week compare it with these days.
+  prove every i in 0..week { lighting[i].length == lit_before_start(flock, i - 7) }
   List.filled_by(days, i => Day {
     start: flock.place.start_of_day(first + i),
     daylight: daylight[week + i],
