@@ -1,7 +1,10 @@
 # Notes
 
 ## Open questions about the spec
-None.
+- What should happen when the sun sets after `off_by`? The ticket for that column moves the lights
+  until they go off at that time, but SPEC.md and rule 3 keep them on until sunset. Going off sooner
+  would also add the rest of the daylight to the hens' day, and break rules 1, 2 and 13. So the lights
+  stop moving at sunset, and the log warns of those days.
 
 ## Rules that must always hold
 1. My hens' day is never more than fifteen minutes longer than it was seven days earlier, unless the
@@ -32,6 +35,8 @@ None.
 11. With that timer, no day is shorter than the one before, unless it's at least at my target or the
     weekly limit forces it. An early switch is the only exception.
 12. A daily flock gets exactly the file and log lines that it would if there were no weekly timers.
+13. `off_by` changes no day's lit length, unless there's an early switch.
+14. On every day, the lights are off by my `off_by` time, or the log warns of that day.
 
 An *early switch* is one that can't be moved out of the hour that repeats when clocks go back. HHMM
 can't name a moment in the second pass, so the timer switches in the first, and the log warns of that
@@ -49,12 +54,13 @@ about 23:30, as for a barn in Cairo.
   day grows by two or three minutes daily, and not in weekly jumps. Where the sun sets another pace,
   the day follows it, and the weekly limit repeats that pace a week later.
 - The extra light is split evenly between morning and evening, and an odd minute goes to the evening.
+  Only `off_by` or a repeated hour moves it from there.
 - Sunrise and sunset are when the sun's upper edge is on a flat, sea-level horizon. Sunrise is rounded
   down to a minute and sunset up.
 - A day runs from one mean solar midnight to the next, and its lights stay inside it unless the clocks
   go back. Light that doesn't fit at one end goes to the other. If the sun is up as a day begins, the
   day has no sunrise, even if the sun then dips for a few minutes.
-- In the polar night, the light is centered on mean solar noon.
+- In the polar night, the light is centered on mean solar noon, unless `off_by` moves it.
 - When the clocks go back, a switch that would fall in the second pass of the repeated hour is moved
   out of it, and the other switch moves with it. That can bring the lights on before the day begins,
   but never before the last day's go off. If there's no room for that, it's an early switch.
@@ -69,8 +75,8 @@ about 23:30, as for a barn in Cairo.
 - A flock's name can't be empty, begin with a dot, or have a slash, a backslash or a control character.
   It has to be UTF-8. Flocks whose names differ only in case are all refused.
 - Columns may come in any order and any case. Other columns, empty rows and spaces around a cell are
-  ignored. The whole run stops if one of the seven columns is missing or comes twice, if `timer` comes
-  twice, or if the header isn't valid CSV.
+  ignored. The whole run stops if one of the seven columns is missing or comes twice, if `timer` or
+  `off_by` comes twice, or if the header isn't valid CSV.
 - `timer` is empty, `daily` or `weekly`, in any case of letters, and anything else refuses the flock.
   Without the column, or with an empty cell, the timer is daily.
 - A row is empty if its cells have nothing but spaces and line breaks, so it gets no warning even if it
@@ -102,3 +108,20 @@ For a weekly timer:
   before's. Lights that would be on for no time at all, with a target of 0:00, are written as off.
 - The log describes every day, counts the rows as `settings`, and warns of each row that isn't on a
   week's first day. A week is seven solar days, even where the clocks skip or repeat a date.
+
+For a flock with an `off_by` time:
+- `off_by` is empty, or a time from 12:00 to 23:59 that's written as a target is, and anything else
+  refuses the flock.
+- The flock is planned as if it had none. Then lights that would go off after that time on their day's
+  `date` are moved earlier, `on` and `off` together, until they go off at that time. They stop short if
+  `on` reaches the start of the day, or `off` reaches sunset.
+- The polar night has no sunset, so there the lights can go off before mean solar noon.
+- A weekly timer's settings keep their days and lengths. The days of a setting move together, and stop
+  at their latest sunset, even if `--days` cuts that day off. If the clocks change during a setting, the
+  days before the change and those after it move separately.
+- If the clocks show the time twice, it's the first that counts. If they skip it, the lights go off in
+  the last minute before the jump.
+- Only then is a switch moved out of a repeated hour, by as little as it can be, even if that makes the
+  lights late.
+- A day is late if its `off_date` and `off` are after `off_by` on its `date`. That includes lights that
+  add nothing to the daylight, or are on around the clock. A day whose lights stay off is never late.
