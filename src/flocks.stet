@@ -12,7 +12,18 @@ import ./sun { Latitude, Longitude, Place }
 // A daily timer has new times every day. A weekly one is set by hand, so its times have to last.
 pub type Timer = daily | weekly
 
-pub data Flock { name: Text, place: Place, zone: Zone, start: time.Date, goal: Goal, timer: Timer }
+// The time on the barn's clocks by which its lights should be off, in minutes since midnight.
+pub type OffBy = Int where 12 * minutes.per_hour <= it < minutes.per_day
+
+pub data Flock {
+  name: Text,
+  place: Place,
+  zone: Zone,
+  start: time.Date,
+  goal: Goal,
+  timer: Timer,
+  off_by: OffBy?,
+}
 
 // A row's cells stay as text until `Row.flock`, so that a mistake affects only that row.
 data Cells {
@@ -23,10 +34,13 @@ data Cells {
   start: Text,
   target: Text,
   current: Text,
-  timer: Text,  // This is the one column that a list may leave out.
+  timer: Text,
+  off_by: Text,
 }
 
 Cells is csv.Csv
+
+fn may_be_left_out(column: Str) -> Bool { column is "timer" | "off_by" }
 
 pub type Row {
   pub readonly line: Int,
@@ -64,6 +78,7 @@ pub table Mistake | message: LogLine {
   target          | "target must be a length from 0:00 to 24:00, such as 16:00"
   current         | "current must be empty, or a length from 0:00 to 24:00, such as 14:00"
   timer           | "timer must be empty, daily or weekly"
+  off_by          | "off_by must be empty, or a time from 12:00 to 23:59, such as 19:00"
 }
 
 // People write these for clocks that change, but to IANA they're zones whose clocks never do.
@@ -93,7 +108,7 @@ pub fn read_rows(text: Str) -> List<Row> {
   header = sheet.header(text)
   columns: List<Text> = header.cells.map(name => unicode.trim(name).lower_ascii())
   for name in csv.column_names<Cells>() {
-    if not columns.has(name) and name != "timer" { fail MissingColumn { name } }
+    if not columns.has(name) and not may_be_left_out(name) { fail MissingColumn { name } }
     if columns.count(column => column == name) > 1 { fail RepeatedColumn { name } }
   }
 
@@ -119,12 +134,14 @@ fn by_column(cells: [Text], columns: [Text]) -> Cells {
     start: cell_under("start", cells, columns),
     target: cell_under("target", cells, columns),
     current: cell_under("current", cells, columns),
-    timer: if columns.has("timer") { cell_under("timer", cells, columns) } else { "" },
+    timer: cell_under("timer", cells, columns),
+    off_by: cell_under("off_by", cells, columns),
   }
 }
 
-// Returns an empty text if the row is too short to reach the column.
+// Returns an empty text if the list leaves the column out, or the row is too short to reach it.
 fn cell_under(column: Str, cells: [Text], columns: [Text]) -> Text {
+  if may_be_left_out(column) and not columns.has(column) { return "" }
   position = columns.find(column) else panic("the header has every column")
   unicode.trim(cells.get(position) else return "")
 }
@@ -156,6 +173,7 @@ pub fn Row.flock(self) -> Flock {
   target = minutes.parse_length(@cells.target) else fail Mistake.target
   current = parse_current(@cells.current) else fail Mistake.current
   timer = parse_timer(@cells.timer) else fail Mistake.timer
+  off_by = parse_off_by(@cells.off_by)
   Flock {
     name: @name(),
     place: Place { latitude, longitude },
@@ -163,6 +181,7 @@ pub fn Row.flock(self) -> Flock {
     start,
     goal: Goal { target, current },
     timer,
+    off_by,
   }
 }
 
@@ -189,4 +208,11 @@ fn parse_current(text: Str) -> minutes.Length? {
 
 fn parse_timer(text: Str) -> Timer? {
   if text.is_empty() { :daily } else { Timer.from_name(text.lower_ascii()) }
+}
+
+fn parse_off_by(text: Str) -> OffBy? {
+  if text.is_empty() { return none }
+  since_midnight = minutes.parse_length(text) else fail Mistake.off_by
+  off_by = OffBy.of(since_midnight) else fail Mistake.off_by
+  off_by
 }

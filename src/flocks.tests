@@ -303,3 +303,22 @@ test "any other timer is a mistake" {
 test "the timer's column may not come twice" {
   expect read_rows("{header.trim()},timer,Timer\n") fails RepeatedColumn { name: "timer" }
 }
+
+fn read_off_by(cell: Str, column: Int = 7) -> OffBy? {
+  text = with_cell(header.trim(), column, "Off_By ")
+    + with_cell("a,0,0,UTC,2027-09-01,16,", column, cell)
+  read_rows(text)[0].flock().off_by
+}
+
+test "a flock has no off_by unless its column gives one, written as a target is" {
+  expect read_flock("a,0,0,UTC,2027-09-01,16,").off_by is none
+  expect read_off_by(each("", " ")) is none
+  expect read_off_by(each("19", "19:00", " 19 "), column: each(0..=7)) == 19 * 60
+}
+
+test "off_by runs from 12:00 to 23:59, and anything else is a mistake" {
+  expect (read_off_by("12:00"), read_off_by("23:59")) == (720, 1439)
+  expect read_off_by(
+    each("0", "7:00", "11:59", "24:00", "1900", "19:0", "19:60", "7pm", "dusk")
+  ) fails Mistake.off_by
+}

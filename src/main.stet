@@ -14,7 +14,7 @@ import ./timer_file
 // Plans the coop lights for each flock in a list, and saves its timer schedule as FOLDER/NAME.csv.
 data Options {
   // a CSV file with the columns flock, latitude, longitude, time_zone, start, target and current,
-  // and optionally timer
+  // and optionally timer and off_by
   list: cli.File,
   folder: cli.File,                 // where the schedules go
   days: schedule.SeasonDays = 365,  // the length of the season, from each flock's start date

@@ -573,3 +573,32 @@ test "its count and its warnings are those of the saved file" (
     expect log[log.size - 1].starts_with("info: planned days={days} settings={dates.size} ")
   })
 }
+
+const header_with_off_by = "{header.trim()},off_by\n"
+
+test "a mistake in off_by refuses just that flock" with scenarios {
+  cells = ["", "23:59", " 19 ", "7:00", "11:59", "24:00", "1900", "dusk"]
+  rows = List.filled_by(cells.size, i => {
+    "barn-{i},43.07,-89.40,America/Chicago,2027-12-01,16:00,16:00,{cells[i]}\n"
+  })
+
+  with_flocks("", () => {
+    write_file("flocks.csv", header_with_off_by + rows.join(""))
+    run = run_command("flocks.csv out --days 7")
+    expect (run.exit_code, run.stdout) == (1, "planned 3 of 8 flocks\n")
+    for i in 3..8 {
+      expect lines_of("barn-{i}", run.stderr) == [
+        "error: not planned: off_by must be empty, or a time from 12:00 to 23:59, such as 19:00"
+          + " line={i + 2}",
+      ]
+    }
+  })
+}
+
+test "two columns for off_by stop the run" with scenarios {
+  with_flocks("", () => {
+    row = "Hill Barn,43.07,-89.40,America/Chicago,2027-11-01,16:00,16:00,19:00,20:00\n"
+    write_file("flocks.csv", "{header.trim()},off_by,OFF_BY\n{row}")
+    expect run_command("flocks.csv out --days 7") == refusal("two columns are called off_by")
+  })
+}
