@@ -61,3 +61,7 @@ pub fn AnyFlock.row(self, name: Str) -> Text {
 pub fn AnyFlock.flock(self) -> Flock { flocks.read_rows(header + @row("any"))[0].flock() }
 
 pub fn on_weekly_timer(flock: Flock) -> Flock { Flock { ..flock, timer: :weekly } }
+
+pub fn with_off_by(flock: Flock, off_by: Str) -> Flock {
+  Flock { ..flock, off_by: minutes.parse_length(off_by) else panic("that's a time") }
+}

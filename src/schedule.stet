@@ -1,7 +1,8 @@
 // Plans one flock's season: when the lights come on and go off on each day.
 import time
 import zone { LocalTime, Zone }
-import ./flocks { Flock }
+import ./deadline
+import ./flocks { Flock, OffBy }
 import ./minutes { Length, per_day }
 import ./ramp { week }
 import ./sun { Point, Span }
@@ -161,9 +162,13 @@ pub fn plan(flock: Flock, days: SeasonDays) -> List<Day> {
   }
 
   if not fits_calendar(flock.start, days) { fail OffTheCalendar {} }
-  season = match flock.timer {
+  var season = match flock.timer {
     :daily => daily_season(flock, days)
     :weekly => weekly_season(flock, days)
+  }
+
+  if flock.off_by is some(off_by) and flock.timer is :daily {
+    season = season.map(day => day.moved_earlier(day.deadline(off_by, flock.zone)))
   }
 
   avoid_repeated_times(season, flock.zone)
@@ -220,6 +225,20 @@ fn first_day(flock: Flock) -> Int {
   }
 
   flock.place.day_at(flock.zone.start_of_day(flock.start) + (12h - 1us))
+}
+
+// Returns when the lights should be off, in minutes since the day began, which may be after its
+// end. It's rounded up since a time is written without its seconds.
+fn Day.deadline(self, off_by: OffBy, clocks: Zone) -> Int {
+  (deadline.on_date(@date(clocks), off_by, clocks) - @start).seconds().ceil_div(60)
+}
+
+// Moves the lights earlier until they go off at `wanted`. They stop short at sunset, or if they'd
+// come on before the day begins.
+fn Day.moved_earlier(self, wanted: Int) -> Day {
+  off = max(wanted, max(@daylight.to, @lit()))
+  if off >= @lights.to { return self }
+  Day { ..self, lights: Span { from: off - @lit(), to: off } }
 }
 
 // When the clocks go back, an hour's times come twice, and a timer acts on the first. So HHMM can't

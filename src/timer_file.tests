@@ -1,6 +1,6 @@
 import ./flocks { Flock }
 import ./ramp
-import ./samples { AnyFlock, Barn, on_weekly_timer }
+import ./samples { AnyFlock, Barn, on_weekly_timer, with_off_by }
 import ./sun
 
 fn file_for(flock: Flock, days: Int) -> Text {
@@ -350,4 +350,49 @@ test "and where the clocks are odd, or leave no room to slide" {
     )
   )
   expect_set_timer_keeps_the_rules(flock, 30)
+}
+
+// Returns each row's `on` and `off`, as in 0300-1900.
+fn switch_times(flock: Flock, days: Int) -> List<Text> {
+  csv.rows(file_for(flock, days), ',')[1..].map(cells => "{cells[6]}-{cells[8]}")
+}
+
+fn listed_flock(row: Str) -> Flock { flocks.read_rows(samples.header + row)[0].flock() }
+
+test "off_by moves the lights earlier, to that time on the barn's clocks" {
+  flock = with_off_by(Barn.madison.flock("2027-11-01", "16", current: "16"), "19:00")
+  expect switch_times(flock, 28) == List.filled(28, "0300-1900")
+}
+
+test "it leaves lights that are already off by then" {
+  flock = Barn.madison.flock("2027-11-06", "16", current: "16")
+  expect switch_times(with_off_by(flock, "20:40"), 2) == ["0440-2040", "0341-1941"]
+  expect file_for(with_off_by(flock, each("20:41", "23:59")), 2) == file_for(flock, 2)
+}
+
+test "the lights stop moving when they come on at solar midnight" {
+  flock = with_off_by(Barn.madison.flock("2027-12-01", "20", current: "20"), "18:00")
+  expect rows(flock, 7)[0] == "2027-12-01,0709,1624,9:15,20:00,2027-11-30,2358,2027-12-01,1958"
+}
+
+test "or when they go off at sunset" {
+  flock = with_off_by(Barn.madison.flock("2027-09-01", "16", current: "16"), "19:00")
+  expect rows(flock, 1) == ["2027-09-01,0621,1933,13:12,16:00,2027-09-01,0333,2027-09-01,1933"]
+}
+
+test "lights that would go off after midnight are moved back to their own date" {
+  flock = with_off_by(Barn.kashgar.flock("2027-12-01", "20", current: "20"), "23:30")
+  expect rows(flock, 1)[0].ends_with(",20:00,2027-12-01,0330,2027-12-01,2330")
+}
+
+test "only then is a switch moved out of a repeated hour, to whichever end is nearer" {
+  // These would have come on at 01:15 and 01:45, after the clocks went back from 02:00 to 01:00.
+  flock = Barn.madison.flock("2027-11-07", "17", current: "17")
+  expect switch_times(with_off_by(flock, "18:15"), 2) == ["0159-1759", "0115-1815"]
+  expect switch_times(with_off_by(flock, "18:45"), 2) == ["0200-1900", "0145-1845"]
+}
+
+test "the file has the very time of off_by, even on clocks with odd seconds" {
+  flock = listed_flock("monrovia,6.3,-10.8,Africa/Monrovia,1972-01-01,16,16")
+  expect switch_times(with_off_by(flock, "19:00"), 14).all(times => times.ends_with("-1900"))
 }

@@ -1,0 +1,14 @@
+// Finds a flock's off_by time on the barn's clocks.
+import time
+import zone { LocalTime, Zone }
+import ./flocks { OffBy }
+
+// Returns when the lights should be off on this date. If the clocks show the time twice, a timer
+// acts on the first. If they skip it, it's their last minute before they jump.
+pub fn on_date(date: time.Date, off_by: OffBy, clocks: Zone) -> Moment {
+  wall = LocalTime { date, time: time.TimeOfDay.from_ms_since_midnight(off_by * 60_000) }
+  match clocks.to_moment(wall) {
+    :unique(moment) | :ambiguous(moment, _) => moment
+    :skipped(earlier, _) => (clocks.next_change(earlier) else panic("the clocks jump")) - 1m
+  }
+}
