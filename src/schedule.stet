@@ -2,7 +2,7 @@
 import time
 import zone { LocalTime, Zone }
 import ./deadline
-import ./flocks { Flock, OffBy }
+import ./flocks { Flock, OffBy, Timer }
 import ./minutes { Length, per_day }
 import ./ramp { week }
 import ./sun { Point, Span }
@@ -167,11 +167,12 @@ pub fn plan(flock: Flock, days: SeasonDays) -> List<Day> {
     :weekly => weekly_season(flock, days)
   }
 
-  if flock.off_by is some(off_by) and flock.timer is :daily {
-    season = season.map(day => day.moved_earlier(day.deadline(off_by, flock.zone)))
+  if flock.off_by is some(off_by) {
+    deadlines = season.map(day => day.deadline(off_by, flock.zone))
+    season = move_to_deadlines(season, deadlines, flock.timer)
   }
 
-  avoid_repeated_times(season, flock.zone)
+  avoid_repeated_times(season[..days], flock.zone)
 }
 
 fn daily_season(flock: Flock, days: SeasonDays) -> List<Day> {
@@ -191,15 +192,17 @@ fn daily_season(flock: Flock, days: SeasonDays) -> List<Day> {
   })
 }
 
-// The last week is planned whole and then cut, so that the season's length changes no setting.
+// Returns whole weeks. The last is cut only once its lights are moved, so that the season's length
+// changes no setting.
 fn weekly_season(flock: Flock, days: SeasonDays) -> List<Day> {
   first = first_day(flock)
-  daylight = List.filled_by(week + days.round_up(week), i => flock.place.daylight(first - week + i))
+  whole_weeks = days.round_up(week)
+  daylight = List.filled_by(week + whole_weeks, i => flock.place.daylight(first - week + i))
   lighting = weekly.lighting(daylight, flock.goal)
 
   // The claims of `plan` about the first week compare it with these days.
   prove every i in 0..week { lighting[i].length == lit_before_start(flock, i - 7) }
-  List.filled_by(days, i => Day {
+  List.filled_by(whole_weeks, i => Day {
     start: flock.place.start_of_day(first + i),
     daylight: daylight[week + i],
     lights: lighting[week + i].lights else daylight[week + i],
@@ -233,10 +236,39 @@ fn Day.deadline(self, off_by: OffBy, clocks: Zone) -> Int {
   (deadline.on_date(@date(clocks), off_by, clocks) - @start).seconds().ceil_div(60)
 }
 
-// Moves the lights earlier until they go off at `wanted`. They stop short at sunset, or if they'd
-// come on before the day begins.
+// Moves the lights earlier until they go off at their day's deadline. Days that have to share their
+// times move together, and stop at the latest of their sunsets.
+fn move_to_deadlines(season: [Day], deadlines: [Int], timer: Timer) -> List<Day> {
+  var moved = List<Day>()
+  while moved.size < season.size {
+    first = moved.size
+    var end = first + 1, off = max(deadlines[first], season[first].daylight.to)
+    while end < season.size and moves_with_day_before(end, season, deadlines, timer) {
+      off = max(off, season[end].daylight.to)
+      end += 1
+    }
+
+    for day in season[first..end] { moved.push(day.moved_earlier(off)) }
+  }
+
+  moved
+}
+
+// Days in a row of one week that have the same lights are one setting, since a setting covers all
+// the days that it can. Their deadlines differ only if the clocks change.
+fn moves_with_day_before(i: Int, season: [Day], deadlines: [Int], timer: Timer) -> Bool {
+  timer is :weekly
+    and i % week != 0
+    and season[i].are_lights_off == season[i - 1].are_lights_off
+    and season[i].lights == season[i - 1].lights
+    and deadlines[i] == deadlines[i - 1]
+}
+
+// Moves the lights earlier until they go off at `wanted`, or come on as the day begins.
 fn Day.moved_earlier(self, wanted: Int) -> Day {
-  off = max(wanted, max(@daylight.to, @lit()))
+  require wanted >= @daylight.to
+
+  off = max(wanted, @lit())
   if off >= @lights.to { return self }
   Day { ..self, lights: Span { from: off - @lit(), to: off } }
 }

@@ -396,3 +396,36 @@ test "the file has the very time of off_by, even on clocks with odd seconds" {
   flock = listed_flock("monrovia,6.3,-10.8,Africa/Monrovia,1972-01-01,16,16")
   expect switch_times(with_off_by(flock, "19:00"), 14).all(times => times.ends_with("-1900"))
 }
+
+fn weekly_times(flock: Flock, off_by: Str, days: Int) -> List<Text> {
+  switch_times(with_off_by(on_weekly_timer(flock), off_by), days)
+}
+
+test "a weekly timer that keeps to off_by needs no new row when the clocks change" {
+  flock = on_weekly_timer(Barn.madison.flock("2027-11-01", "16", current: "16"))
+  expect rows(with_off_by(flock, "19:00"), 28)
+    == ["2027-11-01,0732,1750,10:18,16:00,2027-11-01,0300,2027-11-01,1900,2027-11-28"]
+}
+
+test "its day grows in the morning once it reaches off_by" {
+  expect weekly_times(Barn.madison.flock("2027-11-15", "16", current: "12"), "18:00", 28)
+    == ["0535-1750", "0529-1759", "0515-1800", "0500-1800"]
+}
+
+test "a setting's days stop together at their latest sunset, even one that's past the season" {
+  flock = Barn.madison.flock("2027-04-01", "16", current: "16")
+  expect schedule.plan(flock, 7).map(day => hhmm(day.clock_at(day.daylight.to, flock.zone)))
+    == ["1924", "1926", "1927", "1928", "1929", "1930", "1931"]
+  expect weekly_times(flock, each("18:00", "19:27"), each(1, 7)) == ["0331-1931"]
+  expect weekly_times(flock, "19:27", 14) == ["0331-1931", "0339-1939"]
+}
+
+test "when the clocks change, the days on each side have their own latest sunset" {
+  flock = Barn.madison.flock("2027-11-01", "16", current: "16")
+  expect weekly_times(flock, "16:45", 7) == ["0150-1750", "0145-1645"]
+}
+
+test "lights that stay off aren't moved" {
+  flock = listed_flock("Fen,52.20,0.10,Europe/London,2027-07-12,16:00,")
+  expect weekly_times(flock, "19:00", 11) == ["-"]
+}
