@@ -23,8 +23,10 @@ pub type Day {
   pub readonly are_lights_off: Bool = false,
 }
   claim if @are_lights_off { @lights == @daylight }
-  // The lights come on no later than sunrise, and go off no earlier than sunset.
-  claim @lights.from + @slide <= @daylight.from and @daylight.to <= @lights.to + @slide
+  // The lights come on no later than sunrise, and go off no earlier than sunset, if there's any
+  // sun.
+  claim @lights.from + @slide <= @daylight.from
+  claim @daylight.to <= @lights.to + @slide or @daylight.length() == 0
   // They're off by the day's end, so the next day's lights can come on as soon as it begins.
   claim @lights.to + @slide <= per_day
   // It begins on a whole minute, since a timer has no seconds.
@@ -60,6 +62,11 @@ pub fn Day.sunrise(self) -> Point? {
 // Returns none if the sun stays down, or is still up as the day ends.
 pub fn Day.sunset(self) -> Point? {
   if @natural() == 0 or @daylight.to == per_day { none } else { @daylight.to }
+}
+
+// Going off before this would cut into the daylight, of which the polar night has none.
+fn Day.earliest_off(self) -> Point {
+  if @natural() == 0 { 0 } else { @daylight.to }
 }
 
 // The season doesn't fit in the years 0 to 9999, which are all that a date can have.
@@ -161,6 +168,11 @@ pub fn plan(flock: Flock, days: SeasonDays) -> List<Day> {
     every day in result { day.lit() >= min(flock.goal.current, flock.goal.target) }
   }
 
+  // In the polar night, only off_by can have the lights go off before noon.
+  claim if succeeds and flock.off_by is none {
+    every day in result { day.lights_off() >= day.moment_at(day.daylight.to) }
+  }
+
   if not fits_calendar(flock.start, days) { fail OffTheCalendar {} }
   var season = match flock.timer {
     :daily => daily_season(flock, days)
@@ -242,9 +254,9 @@ fn move_to_deadlines(season: [Day], deadlines: [Int], timer: Timer) -> List<Day>
   var moved = List<Day>()
   while moved.size < season.size {
     first = moved.size
-    var end = first + 1, off = max(deadlines[first], season[first].daylight.to)
+    var end = first + 1, off = max(deadlines[first], season[first].earliest_off())
     while end < season.size and moves_with_day_before(end, season, deadlines, timer) {
-      off = max(off, season[end].daylight.to)
+      off = max(off, season[end].earliest_off())
       end += 1
     }
 
@@ -266,10 +278,10 @@ fn moves_with_day_before(i: Int, season: [Day], deadlines: [Int], timer: Timer) 
 
 // Moves the lights earlier until they go off at `wanted`, or come on as the day begins.
 fn Day.moved_earlier(self, wanted: Int) -> Day {
-  require wanted >= @daylight.to
+  require wanted >= @earliest_off()
 
   off = max(wanted, @lit())
-  if off >= @lights.to { return self }
+  if off >= @lights.to or not @has_switches() { return self }
   Day { ..self, lights: Span { from: off - @lit(), to: off } }
 }
 
@@ -327,10 +339,12 @@ fn Day.avoiding_repeated_times(self, earliest: Moment, clocks: Zone) -> Day {
   self
 }
 
-// Returns none if the lights would run past the solar day, or no longer cover the daylight.
+// Returns none if the lights would run past the solar day, or no longer cover the daylight. In the
+// polar night noon stands for that, unless off_by has already moved them before it.
 fn Day.slid_by(self, slide: Slide) -> Day? {
   (from, to) = (@lights.from + slide, @lights.to + slide)
-  if from <= @daylight.from and @daylight.to <= to <= per_day {
+  earliest_off = if @lights.to < @daylight.to { @earliest_off() } else { @daylight.to }
+  if from <= @daylight.from and earliest_off <= to <= per_day {
     Day { ..self, slide }
   } else {
     none

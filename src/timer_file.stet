@@ -110,9 +110,9 @@ fn row_for(day: Day, clocks: Zone) -> Row {
       and trips_timer(result.on_date, result.on, day.lights_on(), clocks)
   }
 
-  // They show the written "off" no earlier than sunset.
+  // They show the written "off" no earlier than sunset, if there's any sun.
   claim if not day.are_lights_off and day.lit() > 0 and can_be_written(day.lights_off(), clocks) {
-    day.lights_off() >= day.moment_at(day.daylight.to)
+    (day.lights_off() >= day.moment_at(day.daylight.to) or day.natural() == 0)
       and trips_timer(result.off_date, result.off, day.lights_off(), clocks)
   }
 

@@ -429,3 +429,16 @@ test "lights that stay off aren't moved" {
   flock = listed_flock("Fen,52.20,0.10,Europe/London,2027-07-12,16:00,")
   expect weekly_times(flock, "19:00", 11) == ["-"]
 }
+
+test "the polar night has no sunset to stop the lights, even before solar noon, here at 13:27" {
+  flock = listed_flock("utqiagvik,71.29,-156.79,America/Anchorage,2027-12-15,8,8")
+  expect switch_times(with_off_by(flock, "12:30"), 2) == ["0430-1230", "0430-1230"]
+  expect weekly_times(flock, "12:30", 14) == ["0430-1230"]
+  expect weekly_times(Flock { ..flock, goal: ramp.Goal { target: 0 } }, "12:30", 14) == ["-"]
+}
+
+test "nor do they go back to noon to get out of a repeated hour" {
+  // Solar noon is at 12:35, and the lights would have come on just after the clocks went back.
+  flock = listed_flock("thule,76.53,-68.7,America/Thule,2027-11-06,10:55,10:55")
+  expect switch_times(with_off_by(flock, "12:00"), 3) == ["0135-1230", "0159-1154", "0105-1200"]
+}
