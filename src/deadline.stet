@@ -2,6 +2,7 @@
 import time
 import zone { LocalTime, Zone }
 import ./flocks { OffBy }
+import ./minutes { per_day, per_hour }
 
 // Returns when the lights should be off on this date. If the clocks show the time twice, a timer
 // acts on the first. If they skip it, it's their last minute before they jump.
@@ -11,4 +12,11 @@ pub fn on_date(date: time.Date, off_by: OffBy, clocks: Zone) -> Moment {
     :unique(moment) | :ambiguous(moment, _) => moment
     :skipped(earlier, _) => (clocks.next_change(earlier) else panic("the clocks jump")) - 1m
   }
+}
+
+// Returns whether a switch that's written as `wall`, without its seconds, is later than off_by on
+// this date.
+pub fn is_missed_by(wall: LocalTime, date: time.Date, off_by: OffBy) -> Bool {
+  time.days_between(date, wall.date) * per_day + wall.time.hour * per_hour + wall.time.minute
+    > off_by
 }

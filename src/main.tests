@@ -602,3 +602,101 @@ test "two columns for off_by stop the run" with scenarios {
     expect run_command("flocks.csv out --days 7") == refusal("two columns are called off_by")
   })
 }
+
+// Plans one flock, whose last two cells are its timer and off_by, and expects these lines in the
+// log.
+fn expect_off_by_log(cells: Str, days: Int, expected: [Text]) {
+  with_flocks("", () => {
+    write_file("flocks.csv", "{header.trim()},timer,off_by\nbarn,{cells}\n")
+    run = run_command("flocks.csv out --days {days}")
+    expect (run.exit_code, run.stdout) == (0, "planned 1 of 1 flock\n")
+    expect lines_of("barn", run.stderr).join("\n") == expected.join("\n")
+  })
+}
+
+const late_message = "warn: the lights go off later than off_by"
+
+fn late_warning(from: Str, to: Str, days: Int) -> Text {
+  "{late_message} from=\"{from}\" to=\"{to}\" days={days}"
+}
+
+const madison = Barn.madison.cells
+
+test "lights that are off in time get no warning, and the settings are the moved ones"
+    with scenarios {
+  expect_off_by_log("{madison},2027-11-01,16:00,16:00,,19:00", 28, [
+    `info: planned days=28 target_reached="2027-11-01"`,
+  ])
+  expect_off_by_log("{madison},2027-11-01,16:00,16:00,weekly,19:00", 28, [
+    `info: planned days=28 settings=1 target_reached="2027-11-01"`,
+  ])
+  expect_off_by_log("{madison},2027-11-15,16:00,12:00,weekly,18:00", 28, [
+    `info: hit the weekly limit from="2027-11-15" to="2027-12-12" days=28`,
+    `info: planned days=28 settings=4 target_reached=never`,
+  ])
+}
+
+test "it warns of lights that are stopped by solar midnight, the sun or a repeated hour"
+    with scenarios {
+  expect_off_by_log("{madison},2027-12-01,20:00,20:00,,18:00", 7, [
+    late_warning("2027-12-01", "2027-12-07", 7),
+    `info: planned days=7 target_reached="2027-12-01"`,
+  ])
+  expect_off_by_log("{madison},2027-04-01,16,16,,19:27", 7, [
+    late_warning("2027-04-04", "2027-04-07", 4),
+    `info: planned days=7 target_reached="2027-04-01"`,
+  ])
+  expect_off_by_log("{madison},2027-11-06,17,17,,18:45", 3, [
+    late_warning("2027-11-07", "2027-11-07", 1),
+    `info: planned days=3 target_reached="2027-11-06"`,
+  ])
+}
+
+test "a setting is late on all its days, but lights that stay off never are" with scenarios {
+  expect_off_by_log("{madison},2027-04-01,16,16,weekly,19:27", 7, [
+    late_warning("2027-04-01", "2027-04-07", 7),
+    `info: planned days=7 settings=1 target_reached="2027-04-01"`,
+  ])
+  expect_off_by_log("52.20,0.10,Europe/London,2027-07-12,16:00,,weekly,19:00", 14, [
+    late_warning("2027-07-23", "2027-07-25", 3),
+    `warn: the timer needs setting in midweek date="2027-07-23"`,
+    `info: planned days=14 settings=2 target_reached="2027-07-12"`,
+  ])
+}
+
+// Reads a saved file as a keeper would, and returns the warnings that its late rows call for.
+fn late_lines(file: Str, off_by: Int) -> List<Text> {
+  late = csv.rows(file, ',')[1..].map(cells => {
+    [date, _, _, _, _, _, _, off_date, off] = cells else panic("a row has nine cells")
+    not off.is_empty() and "{off_date} {off}" > "{date} {minutes.to_hhmm(off_by)}"
+  })
+
+  stretch_lines(late_message, csv.decode<SavedDay>(file, ','), late)
+}
+
+fn expect_late_rows_are_logged(row: Str, off_by: flocks.OffBy) {
+  with_flocks("", () => {
+    write_file("flocks.csv", "{header_with_off_by}{row.trim()},{minutes.format_length(off_by)}\n")
+    log = lines_of("barn", run_command("flocks.csv out").stderr)
+    file = read_file("out/barn.csv") else panic("it was planned")
+    expect log.filter(line => line.contains("off_by")) == late_lines(file, off_by)
+  })
+}
+
+test "the log warns of just the late rows in the saved file" (
+  any_flock: AnyFlock,
+  off_by: flocks.OffBy,
+) with scenarios {
+  expect_late_rows_are_logged(any_flock.row("barn"), off_by)
+}
+
+test "even where the clocks repeat or skip off_by, or have odd seconds" with scenarios {
+  cells = each(
+    "30.04,31.24,Africa/Cairo,2027-01-01",
+    "64.18,-51.72,America/Nuuk,2027-01-01",
+    "6.3,-10.8,Africa/Monrovia,1971-06-01",
+    "-13.83,-171.77,Pacific/Apia,2011-06-01",
+  )
+  length = each("20", "22:30", "23:45", "24")
+  expect_late_rows_are_logged("barn,{cells},{length},{length}", each(23 * 60, 23 * 60 + 45))
+}

@@ -12,6 +12,7 @@ table Event     | level: logging.Level | message: LogLine {
   polar_night   | :warn                | "no sunrise: polar night"
   midnight_sun  | :warn                | "no sunrise: midnight sun"
   repeated_time | :warn                | "the clocks go back, and a switch is at the second of two equal times"
+  late_lights   | :warn                | "the lights go off later than off_by"
 }
 
 fn Event.happens_on(self, day: Day, flock: Flock) -> Bool {
@@ -21,6 +22,7 @@ fn Event.happens_on(self, day: Day, flock: Flock) -> Bool {
     :polar_night => day.sunrise() is none and day.natural() == 0
     :midnight_sun => day.sunrise() is none and day.natural() > 0
     :repeated_time => day.switches_at_repeated_time(flock.zone)
+    :late_lights => flock.off_by is some(off_by) and day.goes_off_late(off_by, flock.zone)
   }
 }
 

@@ -242,6 +242,11 @@ fn first_day(flock: Flock) -> Int {
   flock.place.day_at(flock.zone.start_of_day(flock.start) + (12h - 1us))
 }
 
+// This goes by the times that the timer is given, so it's right even for an early switch.
+pub fn Day.goes_off_late(self, off_by: OffBy, clocks: Zone) -> Bool {
+  @has_switches() and deadline.is_missed_by(clocks.to_local(@lights_off()), @date(clocks), off_by)
+}
+
 // Returns when the lights should be off, in minutes since the day began, which may be after its
 // end. It's rounded up since a time is written without its seconds.
 fn Day.deadline(self, off_by: OffBy, clocks: Zone) -> Int {
