@@ -1,4 +1,4 @@
-import ./samples { AnyFlock, Barn, on_weekly_timer }
+import ./samples { AnyFlock, Barn, on_weekly_timer, with_off_by }
 
 test "the season begins on the start date, on either side of the date line" {
   flock = each(Barn.madison, Barn.otago, Barn.kiritimati, Barn.kashgar).flock("2027-09-01", "16")
@@ -125,4 +125,110 @@ test "lights that stay off have no switch in a repeated hour, even if the sun ri
 test "a weekly timer reaches the target in the end" (any_flock: AnyFlock) {
   flock = on_weekly_timer(any_flock.flock())
   expect plan(flock, 800)[799].lit() >= flock.goal.target
+}
+
+// A slow model of off_by, from the ticket's words and rule 3 of NOTES.md. This part watches the
+// clocks, and returns the day's last minute before they first show a later time.
+fn last_minute_in_time(day: Day, off_by: Int, clocks: Zone) -> Int {
+  limit = (day.date(clocks), off_by / 60, off_by % 60)
+  var minute = -120
+  loop {
+    wall = clocks.to_local(day.start + 1m * (minute + 1))
+    if (wall.date, Int(wall.time.hour), Int(wall.time.minute)) > limit { return minute }
+    minute += 1
+  }
+}
+
+// Moves these days' lights a minute at a time, for as long as they're late and all of them can go.
+fn model_move(days: [Day], last_minute: Int) -> List<Day> {
+  var lights = days[0].lights
+  while days[0].has_switches()
+      and lights.to > last_minute
+      and lights.from > 0
+      and days.all(day => day.natural() == 0 or lights.to > day.daylight.to) {
+    lights = Span { from: lights.from - 1, to: lights.to - 1 }
+  }
+
+  days.map(day => if day.has_switches() { Day { ..day, lights } } else { day })
+}
+
+fn expect_plan_matches_model(flock: Flock, season: Int) {
+  off_by = flock.off_by else panic("the flock has a time")
+  unmoved = plan(Flock { ..flock, off_by: none }, season + 7).map(day => Day { ..day, slide: 0 })
+  var moved = List<Day>()
+  for days in unmoved.chunks(if flock.timer is :weekly { 7 } else { 1 }) {
+    for setting in days.chunks_by(day => (day.are_lights_off, day.lights)) {
+      for together in setting.chunks_by(day => last_minute_in_time(day, off_by, flock.zone)) {
+        moved.append(model_move(together, last_minute_in_time(together[0], off_by, flock.zone)))
+      }
+    }
+  }
+
+  expect plan(flock, season) == avoid_repeated_times(moved[..season], flock.zone)
+}
+
+type UpToTenWeeks = Int where 1 <= it <= 70
+
+test "off_by moves any flock's lights as the model does" (
+  any_flock: AnyFlock,
+  timer: Timer,
+  off_by: OffBy,
+  days: UpToTenWeeks,
+) {
+  expect_plan_matches_model(Flock { ..any_flock.flock(), timer, off_by }, days)
+}
+
+test "and the awkward barns' lights, as their clocks change" {
+  length = each("14", "21")
+  flock = each(Barn.all).flock(each("2027-03-10", "2027-10-01"), length, current: length)
+  timed = Flock { ..flock, timer: each(Timer.all) }
+  expect_plan_matches_model(with_off_by(timed, each("12:00", "18:00", "23:30")), 45)
+}
+
+test "and where the clocks repeat or skip off_by, skip a date, or have odd seconds" {
+  cells = each(
+    "30.04,31.24,Africa/Cairo,2027-10-25",
+    "64.18,-51.72,America/Nuuk,2027-03-24",
+    "-13.83,-171.77,Pacific/Apia,2011-12-26",
+    "6.3,-10.8,Africa/Monrovia,1972-01-03",
+    "71.29,-156.79,America/Anchorage,2027-11-15",
+  )
+  length = each("16", "22", "23:15", "24")
+  flock = flocks.read_rows("{samples.header}a,{cells},{length},{length}")[0].flock()
+  timed = Flock { ..flock, timer: each(Timer.all) }
+  expect_plan_matches_model(with_off_by(timed, each("12:00", "22:59", "23:00", "23:45")), 10)
+}
+
+test "a season with off_by can begin and end with the calendar" {
+  flock = Barn.kiritimati.flock(each("0000-01-02", "9999-12-28"), "16", current: "16")
+  timed = with_off_by(Flock { ..flock, timer: each(Timer.all) }, "19:00")
+  expect plan(timed, 3).all(day => not day.goes_off_late(19 * 60, flock.zone))
+}
+
+test "off_by changes no day's length, and --days changes no day" (
+  any_flock: AnyFlock,
+  timer: Timer,
+  off_by: OffBy,
+  days: UpToAYear,
+) {
+  flock = Flock { ..any_flock.flock(), timer, off_by }
+  planned = plan(flock, days)
+  expect planned == plan(flock, 400)[..days]
+  expect planned.map(day => day.lit())
+    == plan(Flock { ..flock, off_by: none }, days).map(day => day.lit())
+}
+
+// A keeper who sets the timer by hand shouldn't have to do so in midweek for off_by's sake.
+test "while the clocks stay as they are, off_by splits no setting" (
+  any_flock: AnyFlock,
+  off_by: OffBy,
+) {
+  flock = Flock { ..on_weekly_timer(any_flock.flock()), zone: Zone.new_utc() }
+  (unmoved, moved) = (plan(flock, 365), plan(Flock { ..flock, off_by }, 365))
+  for i in 1..365 {
+    if i % 7 != 0 and unmoved[i].lights == unmoved[i - 1].lights {
+      expect moved[i].lights == moved[i - 1].lights
+        or not (moved[i].has_switches() and moved[i - 1].has_switches())
+    }
+  }
 }

@@ -104,6 +104,9 @@ fn model_lighting(daylight: [Span], goal: Goal) -> List<Lighting> {
       }
 
       expect best.size > plan.size
+
+      // The move for off_by tells a week's settings apart by their lights.
+      if plan.size % 7 != 0 { expect best[plan.size].lights != plan[plan.size - 1].lights }
       plan = best
     }
   }
