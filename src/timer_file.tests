@@ -75,6 +75,18 @@ fn start_of_minute(moment: Moment, clocks: Zone) -> Moment {
   moment - 1s * clocks.offset_at(moment).seconds.floor_mod(60)
 }
 
+// Noon stands for sunset in the polar night, but only for a flock with no off_by.
+fn must_outlast(daylight: sun.Span, flock: Flock) -> Bool {
+  daylight.length() > 0 or flock.off_by is none
+}
+
+// Checks rule 14 of NOTES.md, given the moment at which a timer turned the day's lights off.
+fn expect_late_just_if_warned(off: Moment, day: Day, flock: Flock) {
+  off_by = flock.off_by else return
+  limit = "{flock.zone.format("%F", day.start + 12h)} {minutes.to_hhmm(off_by)}"
+  expect (flock.zone.format("%F %H%M", off) > limit) == day.goes_off_late(off_by, flock.zone)
+}
+
 // Compares every cell of a season's file with the plan, and with the sun on the row's own date.
 fn expect_file_follows(days: [Day], flock: Flock) {
   clocks = flock.zone
@@ -104,7 +116,11 @@ fn expect_file_follows(days: [Day], flock: Flock) {
     // The timer is wrong on just the days that the log warns of.
     expect (switched != planned) == day.switches_at_repeated_time(clocks)
     expect switched.0 <= rises
-    if switched == planned { expect switched.1 >= start_of_minute(sets, clocks) }
+    if switched == planned and must_outlast(daylight, flock) {
+      expect switched.1 >= start_of_minute(sets, clocks)
+    }
+
+    expect_late_just_if_warned(switched.1, day, flock)
   }
 
   expect not file.next()
@@ -310,7 +326,8 @@ fn expect_set_timer_keeps_the_rules(flock: Flock, season: Int) {
       // An early switch is the one exception, and happens on just the days that the log warns of.
       expect ((on, off) != planned) == day.switches_at_repeated_time(clocks)
       expect day.lights_on() <= day.start + 1m * daylight.from
-      expect day.lights_off() >= day.start + 1m * daylight.to
+      if must_outlast(daylight, flock) { expect day.lights_off() >= day.start + 1m * daylight.to }
+      expect_late_just_if_warned(off, day, flock)
       length = (day.lights_off() - day.lights_on()).seconds() / 60
     } else {
       expect not day.switches_at_repeated_time(clocks)
@@ -441,4 +458,40 @@ test "nor do they go back to noon to get out of a repeated hour" {
   // Solar noon is at 12:35, and the lights would have come on just after the clocks went back.
   flock = listed_flock("thule,76.53,-68.7,America/Thule,2027-11-06,10:55,10:55")
   expect switch_times(with_off_by(flock, "12:00"), 3) == ["0135-1230", "0159-1154", "0105-1200"]
+}
+
+fn expect_either_timer_keeps_the_rules(flock: Flock, season: Int) {
+  expect_file_follows(schedule.plan(flock, season), flock)
+  expect_set_timer_keeps_the_rules(on_weekly_timer(flock), season)
+}
+
+test "with off_by, either timer keeps the rules, and is late only on days that the log warns of" (
+  any_flock: AnyFlock,
+  off_by: flocks.OffBy,
+) {
+  expect_either_timer_keeps_the_rules(Flock { ..any_flock.flock(), off_by }, 365)
+}
+
+test "that goes for the awkward barns too" {
+  (target, current) = each(("16", ""), ("17", "18"), ("24", "22"))
+  flock = each(Barn.all).flock("2027-{each("01", "08")}-11", target, current)
+  expect_either_timer_keeps_the_rules(with_off_by(flock, each("12:00", "18:45", "23:30")), 365)
+}
+
+test "and for clocks that change beside off_by, or just as the moved lights come on" {
+  cells = each(
+    "30.04,31.24,Africa/Cairo,2027-10-25",
+    "64.18,-51.72,America/Nuuk,2027-03-24",
+    "64.18,-51.72,America/Nuuk,2027-10-27",
+    "61.22,-149.9,America/Anchorage,2027-11-03",
+    "43.07,-89.4,America/Chicago,2027-03-10",
+    "-72.01,2.53,Antarctica/Troll,2027-10-27",
+  )
+  off_by = each("18:30", "19:30", "23:15", "23:59")
+  for length in 16 * 60..=24 * 60 by 20 {
+    lit = minutes.format_length(length)
+    flock = with_off_by(listed_flock("a,{cells},{lit},{lit}"), off_by)
+    expect_either_timer_keeps_the_rules(flock, 10)
+    expect_switches_in_order(flock, 10)
+  }
 }
