@@ -84,3 +84,18 @@ awk 'FNR > 1 { rows[FILENAME]++ } END { for (file in rows) print file, rows[file
 sed -n 's|^info: planned days=365 settings=\([0-9]*\) .* flock="\(.*\)"$|timers/\2.csv \1|p' log-timers > logged
 [ "$(wc -l < logged)" -eq 450 ] || fail "some weekly flocks aren't in the log"
 [ "$(sort saved)" = "$(sort logged)" ] || fail "the log's settings aren't the files' rows"
+
+# Giving three flocks in five an off_by changes nothing for the rest.
+awk 'NR == 1 { print $0 ",off_by"; next } { print $0 (NR % 5 < 2 ? "," : ",19:00") }' timers.csv > off-by.csv
+"$PROGRAM" off-by.csv off-by > summary 2> log-off-by || fail "off_by failed the run: $(cat log-off-by)"
+[ "$(cat summary)" = "planned 900 of 900 flocks" ] || fail "wrong summary: $(cat summary)"
+diff -r -x '*[012567].csv' timers off-by
+untimed='[3489]"$'
+[ "$(grep "$untimed" log-timers | sort)" = "$(grep "$untimed" log-off-by | sort)" ] || fail "a log changed"
+
+# The daily ones among them keep every day's length, and the log warns of as many days as are late.
+[ "$(cut -d, -f1-5 timers/*[026].csv)" = "$(cut -d, -f1-5 off-by/*[026].csv)" ] || fail "a length changed"
+late=$(awk -F, 'FNR > 1 && $9 != "" && $8 " " $9 > $1 " 1900" { n++ } END { print n }' off-by/*[026].csv)
+warned=$(sed -n 's|^warn: the lights go off later than off_by .* days=\([0-9]*\) flock=".*[026]"$|\1|p' log-off-by \
+  | awk '{ n += $1 } END { print n }')
+[ "$late" -gt 0 ] && [ "$late" -eq "$warned" ] || fail "$late days are late, but the log warns of $warned"
