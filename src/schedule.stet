@@ -26,7 +26,7 @@ pub type Day {
   // The lights come on no later than sunrise, and go off no earlier than sunset, if there's any
   // sun.
   claim @lights.from + @slide <= @daylight.from
-  claim @daylight.to <= @lights.to + @slide or @daylight.length() == 0
+  claim @daylight.to <= @lights.to + @slide or @daylight.length() == 0 and @lights.to < @daylight.to
   // They're off by the day's end, so the next day's lights can come on as soon as it begins.
   claim @lights.to + @slide <= per_day
   // It begins on a whole minute, since a timer has no seconds.
@@ -168,26 +168,81 @@ pub fn plan(flock: Flock, days: SeasonDays) -> List<Day> {
     every day in result { day.lit() >= min(flock.goal.current, flock.goal.target) }
   }
 
+  // Moving the lights changes no day's length.
+  claim if succeeds and flock.timer is :daily {
+    every i in 0..days { result[i].lit() == daily_season(flock, days)[i].lit() }
+  }
+
+  claim if succeeds and flock.timer is :weekly {
+    every i in 0..days { result[i].lit() == weekly_season(flock, days)[i].lit() }
+  }
+
   // In the polar night, only off_by can have the lights go off before noon.
   claim if succeeds and flock.off_by is none {
-    every day in result { day.lights_off() >= day.moment_at(day.daylight.to) }
+    every day in result { day.daylight.to <= day.lights.to + day.slide }
   }
 
   if not fits_calendar(flock.start, days) { fail OffTheCalendar {} }
-  var season = match flock.timer {
+  season = match flock.timer {
     :daily => daily_season(flock, days)
     :weekly => weekly_season(flock, days)
   }
 
-  if flock.off_by is some(off_by) {
-    deadlines = season.map(day => day.deadline(off_by, flock.zone))
-    season = move_to_deadlines(season, deadlines, flock.timer)
+  spec unmoved = season
+  moved = move_and_cut(season, flock, days)
+  planned = avoid_repeated_times(moved, flock.zone)
+  prove every i in 0..days { planned[i].lit() == moved[i].lit() }
+  prove every i in 0..days {
+    planned[i].lit() == unmoved[i].lit()
+      and planned[i].daylight == unmoved[i].daylight
+      and planned[i].start == unmoved[i].start
   }
 
-  avoid_repeated_times(season[..days], flock.zone)
+  prove every i in 0..min(days, 7) {
+    unmoved[i].lit() <= lit_before_start(flock, i - 7) + 15
+      or unmoved[i].lit() == unmoved[i].natural()
+  }
+
+  planned
+}
+
+pub proof fn off_by_changes_no_length(flock: Flock, days: SeasonDays) {
+  require fits_calendar(flock.start, days)
+
+  claim if plan(flock, days) returns moved
+      and plan(Flock { ..flock, off_by: none }, days) returns unmoved {
+    every i in 0..days { moved[i].lit() == unmoved[i].lit() }
+  }
+}
+
+// What `plan` needs to know of either timer's season, before any lights are moved.
+spec fn is_ready_to_move(season: [Day], flock: Flock, days: Int) -> Bool {
+  season.size >= days
+    and (every day in season { day.slide == 0 and day.daylight.to <= day.lights.to })
+    and (every i in 1..days { season[i].start - season[i - 1].start == 24h })
+    and every i in 0..days {
+      spec day = season[i]
+      spec week_before = if i >= 7 { season[i - 7].lit() } else { lit_before_start(flock, i - 7) }
+      day.daylight == flock.place.daylight(first_day(flock) + i)
+        and day.start == flock.place.start_of_day(first_day(flock) + i)
+        and (day.lit() <= min(flock.goal.target, week_before + 15) or day.lit() == day.natural())
+        and day.lit() >= min(flock.goal.current, flock.goal.target)
+    }
 }
 
 fn daily_season(flock: Flock, days: SeasonDays) -> List<Day> {
+  claim is_ready_to_move(result, flock, days)
+  claim every day in result { not day.are_lights_off }
+  claim result[0].lit() == max(result[0].natural(), min(flock.goal.current, flock.goal.target))
+  claim every i in 1..min(days, 7) {
+    spec allowed = min(result[0].lit() + 15 * i / 7, lit_before_start(flock, i - 7) + 15)
+    result[i].lit() == max(result[i].natural(), min(flock.goal.target, allowed))
+  }
+
+  claim every i in 7..days {
+    result[i].lit() >= min(flock.goal.target, result[i - 7].lit() + 15)
+  }
+
   first = first_day(flock)
   daylight = List.filled_by(week + days, i => flock.place.daylight(first - week + i))
   lit = ramp.lit_lengths(daylight.map(span => span.length()), flock.goal)
@@ -207,6 +262,13 @@ fn daily_season(flock: Flock, days: SeasonDays) -> List<Day> {
 // Returns whole weeks. The last is cut only once its lights are moved, so that the season's length
 // changes no setting.
 fn weekly_season(flock: Flock, days: SeasonDays) -> List<Day> {
+  claim is_ready_to_move(result, flock, days)
+  claim every i in 0..days {
+    spec day_before = if i >= 1 { result[i - 1].lit() } else { lit_before_start(flock, -1) }
+    spec week_before = if i >= 7 { result[i - 7].lit() } else { lit_before_start(flock, i - 7) }
+    result[i].lit() >= min(flock.goal.target, min(day_before, week_before + 15))
+  }
+
   first = first_day(flock)
   whole_weeks = days.round_up(week)
   daylight = List.filled_by(week + whole_weeks, i => flock.place.daylight(first - week + i))
@@ -214,12 +276,15 @@ fn weekly_season(flock: Flock, days: SeasonDays) -> List<Day> {
 
   // The claims of `plan` about the first week compare it with these days.
   prove every i in 0..week { lighting[i].length == lit_before_start(flock, i - 7) }
-  List.filled_by(whole_weeks, i => Day {
+  season = List.filled_by(whole_weeks, i => Day {
     start: flock.place.start_of_day(first + i),
     daylight: daylight[week + i],
     lights: lighting[week + i].lights else daylight[week + i],
     are_lights_off: lighting[week + i].lights is none,
   })
+
+  prove every i in 0..whole_weeks { season[i].lit() == lighting[week + i].length }
+  season
 }
 
 // How long the flock was lit on a day before its season. Day -1 is the eve of the start date.
@@ -253,22 +318,158 @@ fn Day.deadline(self, off_by: OffBy, clocks: Zone) -> Int {
   (deadline.on_date(@date(clocks), off_by, clocks) - @start).seconds().ceil_div(60)
 }
 
+// Moves the lights for the flock's off_by, if it has one, and only then cuts the season to `days`.
+fn move_and_cut(take season: List<Day>, flock: Flock, days: SeasonDays) -> List<Day> {
+  proved require season.size >= days, every day in season { day.slide == 0 }
+
+  claim result.size == days
+  claim every i in 0..days { is_same_but_earlier(result[i], (old season)[i]) }
+  claim if flock.off_by is none {
+    every i in 0..days { result[i].lights == (old season)[i].lights }
+  }
+
+  if flock.off_by is some(off_by) {
+    deadlines = season.map(day => day.deadline(off_by, flock.zone))
+    season = move_to_deadlines(season, deadlines, flock.timer)
+  }
+
+  season.truncate(days)
+  season
+}
+
 // Moves the lights earlier until they go off at their day's deadline. Days that have to share their
 // times move together, and stop at the latest of their sunsets.
 fn move_to_deadlines(season: [Day], deadlines: [Int], timer: Timer) -> List<Day> {
+  proved require deadlines.size == season.size
+  proved require every day in season { day.slide == 0 }
+
+  claim result.size == season.size
+  claim every i in 0..season.size { is_same_but_earlier(result[i], season[i]) }
+
+  // Lights that are off in time stay where they are, and no others are moved past their deadline.
+  claim every i in 0..season.size {
+    result[i].lights.to >= min(season[i].lights.to, deadlines[i])
+  }
+
+  claim every i in 0..season.size {
+    is_in_time_or_stopped(result[i], i, season, deadlines, timer)
+  }
+
+  claim every i in 1..season.size {
+    if shares_times(i, season, deadlines, timer) { result[i].lights == result[i - 1].lights }
+  }
+
   var moved = List<Day>()
   while moved.size < season.size {
+    invariant moved.size <= season.size
+    invariant every i in 0..moved.size {
+      is_same_but_earlier(moved[i], season[i])
+        and moved[i].lights.to >= min(season[i].lights.to, deadlines[i])
+    }
+
+    invariant every i in 0..moved.size {
+      is_in_time_or_stopped(moved[i], i, season, deadlines, timer)
+    }
+
+    invariant every i in 1..moved.size {
+      if shares_times(i, season, deadlines, timer) { moved[i].lights == moved[i - 1].lights }
+    }
+
+    invariant if 0 < moved.size < season.size {
+      not shares_times(moved.size, season, deadlines, timer)
+    }
+
     first = moved.size
-    var end = first + 1, off = max(deadlines[first], season[first].earliest_off())
+    var end = first + 1
     while end < season.size and moves_with_day_before(end, season, deadlines, timer) {
-      off = max(off, season[end].earliest_off())
+      invariant end == first + 1 or timer is :weekly and (end - 1) / 7 == first / 7
+      invariant every i in first..end {
+        deadlines[i] == deadlines[first] and season[i].lights == season[first].lights
+      }
+
       end += 1
     }
 
-    for day in season[first..end] { moved.push(day.moved_earlier(off)) }
+    together = move_together(season[first..end], deadlines[first])
+    prove every i in first..end {
+      is_in_time_or_stopped(together[i - first], i, season, deadlines, timer)
+    }
+
+    moved.append(together)
   }
 
   moved
+}
+
+// These days have the same lights, which stop at the latest of their sunsets.
+fn move_together(days: [Day], due: Int) -> List<Day> {
+  proved require every day in days { day.slide == 0 and day.lights == days[0].lights }
+
+  claim result.size == days.size
+  claim every i in 0..days.size {
+    is_same_but_earlier(result[i], days[i]) and result[i].lights.to >= min(days[i].lights.to, due)
+  }
+
+  claim every day in result {
+    if day.has_switches() and day.lights.to > due and day.lights.from > 0 {
+      any other in days { other.natural() > 0 and day.lights.to == other.daylight.to }
+    }
+  }
+
+  claim every i in 1..days.size {
+    if days[i - 1].has_switches() and days[i].has_switches() {
+      result[i].lights == result[i - 1].lights
+    }
+  }
+
+  var off = due
+  for i, day in days {
+    invariant off >= due and every earlier in days[..i] { off >= earlier.earliest_off() }
+    invariant off == due or any earlier in days[..i] { off == earlier.earliest_off() }
+
+    off = max(off, day.earliest_off())
+  }
+
+  days.map(day => day.moved_earlier(off))
+}
+
+// Lights that are still late come on as the day begins, or go off at a sunset: the day's own, or on
+// a weekly timer one in the same week.
+spec fn is_in_time_or_stopped(
+  moved: Day,
+  i: Int,
+  season: [Day],
+  deadlines: [Int],
+  timer: Timer,
+) -> Bool {
+  not moved.has_switches()
+    or deadlines.get(i) is some(due) and moved.lights.to <= due
+    or moved.lights.from == 0
+    or any k in 0..season.size {
+      (k == i or timer is :weekly and k / 7 == i / 7)
+        and season[k].natural() > 0
+        and moved.lights.to == season[k].daylight.to
+    }
+}
+
+// A weekly timer has the same times as on the day before, in the same week and on the same clocks.
+spec fn shares_times(i: Int, season: [Day], deadlines: [Int], timer: Timer) -> Bool {
+  timer is :weekly
+    and 0 < i < min(season.size, deadlines.size)
+    and i % 7 != 0
+    and season[i - 1].has_switches()
+    and season[i].has_switches()
+    and season[i].lights == season[i - 1].lights
+    and deadlines[i] == deadlines[i - 1]
+}
+
+spec fn is_same_but_earlier(moved: Day, day: Day) -> Bool {
+  moved.start == day.start
+    and moved.daylight == day.daylight
+    and moved.are_lights_off == day.are_lights_off
+    and moved.slide == day.slide
+    and moved.lit() == day.lit()
+    and moved.lights.to <= day.lights.to
 }
 
 // Days in a row of one week that have the same lights are one setting, since a setting covers all
@@ -283,7 +484,11 @@ fn moves_with_day_before(i: Int, season: [Day], deadlines: [Int], timer: Timer) 
 
 // Moves the lights earlier until they go off at `wanted`, or come on as the day begins.
 fn Day.moved_earlier(self, wanted: Int) -> Day {
-  require wanted >= @earliest_off()
+  proved require wanted >= @earliest_off(), @slide == 0
+
+  claim is_same_but_earlier(result, self)
+  claim result.lights.to
+    == if @has_switches() { min(@lights.to, max(wanted, @lit())) } else { @lights.to }
 
   off = max(wanted, @lit())
   if off >= @lights.to or not @has_switches() { return self }

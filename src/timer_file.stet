@@ -2,7 +2,7 @@
 import csv
 import time
 import zone { Zone }
-import ./flocks { Timer }
+import ./flocks { OffBy, Timer }
 import ./minutes { per_hour }
 import ./schedule { Day }
 
@@ -143,6 +143,20 @@ fn row_for(day: Day, clocks: Zone) -> Row {
   }
 
   row
+}
+
+// A day counts as late just if its row has an "off" that's after off_by on the row's date.
+pub proof fn late_days_have_late_rows(day: Day, off_by: OffBy, clocks: Zone) {
+  claim if row_for(day, clocks) returns row {
+    day.goes_off_late(off_by, clocks) == is_late(row, off_by)
+  }
+}
+
+spec fn is_late(row: Row, off_by: Int) -> Bool {
+  date = time.parsed_date(row.date) else return false
+  off_date = time.parsed_date(row.off_date else "") else return false
+  off = minutes.from_hhmm(row.off else "") else return false
+  time.epoch_day(off_date) * 1440 + off > time.epoch_day(date) * 1440 + off_by
 }
 
 // Returns the date and the time to write for a switch.
