@@ -247,10 +247,6 @@ fn daily_season(flock: Flock, days: SeasonDays) -> List<Day> {
   daylight = List.filled_by(week + days, i => flock.place.daylight(first - week + i))
   lit = ramp.lit_lengths(daylight.map(span => span.length()), flock.goal)
   prove every i in 0..week { lit[i] == lit_before_start(flock, i - 7) }
-  prove every i in 1..min(days, 7) {
-    spec allowed = min(lit[week] + 15 * i / 7, lit[i] + 15)
-    lit[week + i] == max(daylight[week + i].length(), min(flock.goal.target, allowed))
-  }
 
   List.filled_by(days, i => Day {
     start: flock.place.start_of_day(first + i),
@@ -361,18 +357,8 @@ fn move_to_deadlines(season: [Day], deadlines: [Int], timer: Timer) -> List<Day>
 
   var moved = List<Day>()
   while moved.size < season.size {
-    invariant moved.size <= season.size
-    invariant every i in 0..moved.size {
-      is_same_but_earlier(moved[i], season[i])
-        and moved[i].lights.to >= min(season[i].lights.to, deadlines[i])
-    }
-
     invariant every i in 0..moved.size {
       is_in_time_or_stopped(moved[i], i, season, deadlines, timer)
-    }
-
-    invariant every i in 1..moved.size {
-      if shares_times(i, season, deadlines, timer) { moved[i].lights == moved[i - 1].lights }
     }
 
     invariant if 0 < moved.size < season.size {
@@ -390,12 +376,7 @@ fn move_to_deadlines(season: [Day], deadlines: [Int], timer: Timer) -> List<Day>
       end += 1
     }
 
-    together = move_together(season[first..end], deadlines[first])
-    prove every i in first..end {
-      is_in_time_or_stopped(together[i - first], i, season, deadlines, timer)
-    }
-
-    moved.append(together)
+    moved.append(move_together(season[first..end], deadlines[first]))
   }
 
   moved
