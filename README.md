@@ -14,7 +14,8 @@ Build it with `stet build`, which writes tmp/main. List the flocks in a CSV file
 
 South and west are negative. `current` is how long the flock's day is lit now, and is empty if it
 has only daylight. The list may also have a `timer` column: empty or `daily` for a timer that takes new
-times every day, or `weekly` for one that's set by hand. Then run:
+times every day, or `weekly` for one that's set by hand. And it may have an `off_by` column, for a barn
+that has to be dark by a set time. Then run:
 
     tmp/main sample.csv tmp/schedules 2> tmp/plan.log
 
@@ -48,7 +49,8 @@ timer needs changing, and one more column, `until`:
   daylight. That can last for months in spring and summer, while the sun lengthens the day by itself.
 - If `on` and `off` are the same time, keep the lights on around the clock.
 - Keep the timer's own clock on the barn's time. When the clocks change, change it too, and use the row
-  for that day. Its times make up for the change, so that the hens notice nothing.
+  for that day. Its times make up for the change, so that the hens notice nothing. Lights that go off
+  at your `off_by` follow the clocks instead, so there may be no row for that day.
 - Most rows fall on the same day of the week as your start date, but not all, so look at each `until`.
   Don't skip a row or use one early.
 - `sunrise`, `sunset`, `natural` and `lit` are for the row's own `date`. The last row's `until` is just
@@ -56,6 +58,25 @@ timer needs changing, and one more column, `until`:
 
 Don't copy one row a week from a daily file instead. That can miss sunrise or sunset, and lengthen the
 day too fast.
+
+**If the barn has to be dark by a set time,** put that time in the `off_by` column, as the barn's clocks
+show it. It can be from 12:00 to 23:59, and is written like a target, as `19:00` or `19`. An empty cell
+means no such time, and anything else refuses the flock. Lights that would go off later are moved
+earlier, `on` and `off` together, so the hens' day is just as long. With 19:00, and a 16-hour day:
+
+    2027-11-01,0732,1750,10:18,16:00,2027-11-01,0300,2027-11-01,1900
+    2028-05-17,0531,2018,14:47,16:00,2028-05-17,0418,2028-05-17,2018
+
+As the second row shows, **the lights can still be late**:
+
+- They stay on until sunset, even if that's after your time. A weekly timer has the same times for up to
+  a week, so its lights stay on until the latest sunset of those days.
+- They aren't moved to come on before mean solar midnight, so a very long day may not fit.
+- When the clocks go back, a switch is moved out of the repeated hour, which can make that day late.
+
+The log warns of each stretch of late days, so run `grep 'later than off_by' tmp/plan.log`:
+
+    warn: the lights go off later than off_by from="2028-03-12" to="2028-09-18" days=191 flock="Hill Barn"
 
 **The log** goes to standard error. Flocks' lines are mixed, and each ends with its flock's name:
 
@@ -126,6 +147,17 @@ computes. A timer can be early on a day when the log warns that the clocks go ba
   full fifteen minutes on the week before, or is at least at the target.
 - On a weekly timer, no day is shorter than the one before, unless it's at least at the target, or has
   gained at least fifteen minutes on the week before. That it reaches the target is only tested.
+- Each day is lit for just as long as it would be with no `off_by`.
+
+**The move for `off_by`.** These are about that one step, given the minute at which each day's lights are
+due off. Working out that minute, and running the step with it, are only tested.
+
+- Lights are only moved earlier. Those that are off in time stay where they are, and no others are moved
+  further than that minute.
+- Lights that are still late come on as the day begins, or go off at a sunset: the day's own, or on a
+  weekly timer one in the same week.
+- On a weekly timer, two days in a row of one week that had the same lights still do, if they're due off
+  24 hours apart, as they are unless the clocks change.
 
 **The file.** What's saved for a flock is its own plan, on its own clocks, and these proofs go as far as
 the cells of each row:
@@ -137,6 +169,8 @@ the cells of each row:
   switch that day is in the second pass of a repeated hour. This covers the years 1 to 9998, on clocks
   that are a whole number of minutes from UTC, as all have been since 1972. A day whose lights
   stay off has none of those four cells.
+- A day counts as late just if its `off_date` and `off` are after `off_by` on its `date`. That the log
+  then warns of those days is only tested.
 - For a weekly timer, the season is split into runs of days, with none left out. Each day of a run has
   the same `on` and `off` as its first, and a new run begins only where they change. Writing one row
   for each run, and its `until`, is only tested.
@@ -166,6 +200,9 @@ the cells of each row:
 - That a timer that's set by a weekly file, and left alone between rows, switches at the planned
   moments and keeps the rules above, early switches aside. It's replayed for generated flocks. So is
   that the log's `settings` and midweek warnings match the file.
+- That `off_by` moves each day's lights just as NOTES.md says, against a slow model, including where the
+  clocks repeat or skip that time. Both kinds of timer are replayed with it, and a daily timer's
+  warnings are compared with its saved file.
 - That a switch is moved out of a repeated hour, and that the log warns on the days that it isn't. So is
   that a timer gets each "off" before the next "on", unless the sun is up for over 20 hours that day.
 - That on a daily timer a day is never shorter than the one before, except as daylight shrinks toward
@@ -181,4 +218,4 @@ the cells of each row:
 - That EST, MST and GMT are refused, and that every other IANA name gives its own zone. Each is tried.
 - That each schedule is saved under its own flock's name, never over the list, and is left whole by a
   crash. test/run.sh also plans 900 flocks with the built program: alone, among 900 broken rows,
-  with notes of two lines, and with half of them on weekly timers.
+  with notes of two lines, with half of them on weekly timers, and with an `off_by` for most of them.
