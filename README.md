@@ -130,8 +130,15 @@ its clocks. NOTES.md has the finer rules, such as how a weekly timer's settings 
 
 ## What's proved
 
+The proofs are about the plan and the times that are written. A timer can depart from the plan in two ways:
+
+- It can switch early on a day when the log warns that the clocks go back.
+- If it knows only the time of day, it can't follow a row whose `off` is more than 24 hours after its `on`
+  by the clock, and switches off a day too soon. That happens when the clocks go forward during a day
+  that's lit for over 23 hours (22 at Troll station), and the log doesn't warn of it.
+
 **The plan.** These hold for every flock that's planned, given the sunrises and sunsets that the program
-computes. A timer can be early on a day when the log warns that the clocks go back.
+computes.
 
 - A day is lit for at most fifteen minutes longer than the day a week before, or else for just its
   natural length. The first week is compared with the daylight or current lighting before the start.
@@ -149,18 +156,19 @@ computes. A timer can be early on a day when the log warns that the clocks go ba
   gained at least fifteen minutes on the week before. That it reaches the target is only tested.
 - Each day is lit for just as long as it would be with no `off_by`.
 
-**The move for `off_by`.** These are about that one step, given the minute at which each day's lights are
-due off. Working out that minute, and running the step with it, are only tested.
+**The move for `off_by`.** These are proved of the move itself, given each day's deadline. Finding that
+deadline from your `off_by`, and that the move is made for your flock, are only tested. When the clocks go
+back, a later step can move the lights again, earlier or later, to avoid the repeated hour.
 
-- Lights are only moved earlier. Those that are off in time stay where they are, and no others are moved
-  further than that minute.
+- Lights that are off by the deadline stay where they are. The others are only moved earlier, and no
+  further than the deadline needs.
 - Lights that are still late come on as the day begins, or go off at a sunset: the day's own, or on a
   weekly timer one in the same week.
-- On a weekly timer, two days in a row of one week that had the same lights still do, if they're due off
-  24 hours apart, as they are unless the clocks change.
+- On a weekly timer, two days in a row of one week that had the same lights still do, if their deadlines
+  are 24 hours apart, as they are unless the clocks change.
 
-**The file.** What's saved for a flock is its own plan, on its own clocks, and these proofs go as far as
-the cells of each row:
+**The file.** A flock's file is written from its own plan, on its own clocks. These proofs go as far as
+the cells of a row. That the file has the right rows, in order, is only tested.
 
 - Every minute of the day reads back the same from its HHMM text.
 - `date`, `sunrise` and `sunset` are what the barn's clocks show at the plan's noon, sunrise and sunset.
@@ -172,8 +180,8 @@ the cells of each row:
 - A day counts as late just if its `off_date` and `off` are after `off_by` on its `date`. That the log
   then warns of those days is only tested.
 - For a weekly timer, the season is split into runs of days, with none left out. Each day of a run has
-  the same `on` and `off` as its first, and a new run begins only where they change. Writing one row
-  for each run, and its `until`, is only tested.
+  the same `on` and `off` as its first, and a new run begins only where they change. Each run's `until`
+  is only tested.
 
 **The list and the log.**
 
@@ -198,8 +206,9 @@ the cells of each row:
 - That a weekly timer gets the settings that last longest, placed as NOTES.md says, against a slow
   model. So is that `--days` changes none of them.
 - That a timer that's set by a weekly file, and left alone between rows, switches at the planned
-  moments and keeps the rules above, early switches aside. It's replayed for generated flocks. So is
-  that the log's `settings` and midweek warnings match the file.
+  moments and keeps the rules above, early switches aside. It's replayed for generated flocks, on a
+  timer that knows `on_date` and `off_date`. No test replays one that knows only the time of day.
+- That a weekly flock's `settings` and midweek warnings in the log match its file.
 - That `off_by` moves each day's lights just as NOTES.md says, against a slow model, including where the
   clocks repeat or skip that time. Both kinds of timer are replayed with it, and a daily timer's
   warnings are compared with its saved file.
