@@ -1,10 +1,7 @@
 # Notes
 
 ## Open questions about the spec
-- What should happen when the sun sets after `off_by`? The ticket for that column moves the lights
-  until they go off at that time, but SPEC.md and rule 3 keep them on until sunset. Going off sooner
-  would also add the rest of the daylight to the hens' day, and break rules 1, 2 and 13. So the lights
-  stop moving at sunset, and the log warns of those days.
+None.
 
 ## Rules that must always hold
 1. My hens' day is never more than fifteen minutes longer than it was seven days earlier, unless the
@@ -115,6 +112,8 @@ For a flock with an `off_by` time:
 - The flock is planned as if it had none. Then lights that would go off after that time on their day's
   `date` are moved earlier, `on` and `off` together, until they go off at that time. They stop short if
   `on` reaches the start of the day, or `off` reaches sunset.
+- Sunset wins over `off_by`. If the sun sets later, the lights stay on until it does, and the log warns
+  of those days.
 - The polar night has no sunset, so there the lights can go off before mean solar noon.
 - A weekly timer's settings keep their days and lengths. The days of a setting move together, and stop
   at their latest sunset, even if `--days` cuts that day off. If the clocks change during a setting, the
