@@ -700,3 +700,32 @@ test "even where the clocks repeat or skip off_by, or have odd seconds" with sce
   length = each("20", "22:30", "23:45", "24")
   expect_late_rows_are_logged("barn,{cells},{length},{length}", each(23 * 60, 23 * 60 + 45))
 }
+
+const clock_change_message = "warn: the clocks change while the lights are on"
+
+fn clock_change_warning(date: Str) -> Text { "{clock_change_message} date=\"{date}\"" }
+
+test "it warns of a weekly row whose lights are on as the clocks go forward" with scenarios {
+  length = each("24:00", "23:00")
+  expect_off_by_log("{madison},2028-03-01,{length},{length},weekly,", 28, [
+    `warn: the timer needs setting in midweek date="2028-03-12"`,
+    `warn: the timer needs setting in midweek date="2028-03-13"`,
+    clock_change_warning("2028-03-12"),
+    `info: planned days=28 settings=3 target_reached="2028-03-01"`,
+  ])
+}
+
+test "or back" with scenarios {
+  expect_off_by_log("{madison},2027-11-01,16:00,16:00,weekly,17:00", 14, [
+    late_warning("2027-11-01", "2027-11-06", 6),
+    `warn: the timer needs setting in midweek date="2027-11-07"`,
+    clock_change_warning("2027-11-07"),
+    `info: planned days=14 settings=3 target_reached="2027-11-01"`,
+  ])
+}
+
+test "a daily timer goes by the dates, so it gets no such warning" with scenarios {
+  expect_off_by_log("{madison},2028-03-01,24:00,24:00,daily,", 28, [
+    `info: planned days=28 target_reached="2028-03-01"`,
+  ])
+}
