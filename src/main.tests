@@ -4,8 +4,10 @@ import server/scenarios {
   CommandResult, check_concurrent, main_host, read_file, run_command, write_file,
 }
 import time
+import ./keeper { Bedtime }
 import ./minutes
-import ./samples { AnyFlock, Barn, header, with_cell }
+import ./ramp
+import ./samples { AnyFlock, Barn, Change, ChangingBarn, header, with_cell }
 
 // Runs a test's commands on a machine whose flocks.csv has these rows.
 fn with_flocks(rows: Str, scene: fn()) {
@@ -728,4 +730,77 @@ test "a daily timer goes by the dates, so it gets no such warning" with scenario
   expect_off_by_log("{madison},2028-03-01,24:00,24:00,daily,", 28, [
     `info: planned days=28 target_reached="2028-03-01"`,
   ])
+}
+
+// Plans a list of weekly flocks, and has a keeper follow each one's file and log. Returns when the
+// keepers came.
+fn expect_hand_set_timers_work(rows: Str, season: Int, bedtime: Bedtime) -> List<Moment> {
+  list = "{header.trim()},timer,off_by\n{rows}"
+  var visits = List<Moment>()
+  with_flocks("", () => {
+    write_file("flocks.csv", list)
+    log = run_command("flocks.csv out --days {season}").stderr
+    for flock in flocks.read_rows(list).map(row => row.flock()) {
+      file = read_file("out/{flock.name}.csv") else panic("{flock.name} has no file")
+      warned = lines_of(flock.name, log)
+        .filter(line => line.starts_with(clock_change_message))
+        .filter_map(line => field("date", line).map(date => "{date.trim_chars("\"")}"))
+      days = schedule.plan(flock, season)
+      visits.append(keeper.expect_hens_get_their_light(file, warned, days, bedtime, flock.zone))
+      expect warned == keeper.dates_that_span_a_change(file)
+    }
+  })
+
+  visits
+}
+
+fn off_by_cell(off_by: flocks.OffBy?) -> Text {
+  off_by.map(time => minutes.format_length(time)) else ""
+}
+
+test "a timer that knows only the time of day, set as README.md says, gives each day its light" (
+  any_flock: AnyFlock,
+  off_by: flocks.OffBy?,
+  bedtime: Bedtime,
+) with scenarios {
+  // The lights are seldom on as the clocks change, unless the day is long.
+  long = ramp.Goal {
+    target: 1440 - any_flock.goal.target / 6,
+    current: 1440 - any_flock.goal.current / 6,
+  }
+
+  rows = [any_flock.row("drawn"), AnyFlock { ..any_flock, goal: long }.row("long")].map(
+    row => "{row.trim()},weekly,{off_by_cell(off_by)}\n"
+  )
+  _ = expect_hand_set_timers_work(rows.join(""), 366, bedtime)
+}
+
+test "however long the day is, and with nobody up as the clocks change" with scenarios {
+  barn = each(ChangingBarn.all)
+  change = barn.clock_change(each(Change.all))
+  var rows = ""
+  for length in [0, 10 * 60, 16 * 60, 19 * 60] + List.filled_by(13, i => 21 * 60 + 15 * i) {
+    for off_by in ["", "12", "17", "23:30"] {
+      lit = minutes.format_length(length)
+      start = time.date(change - 72h)
+      rows.add("{length} {off_by},{barn.cells},{start},{lit},{lit},weekly,{off_by}\n")
+    }
+  }
+
+  for visit in expect_hand_set_timers_work(rows, 7, bedtime: 22) {
+    expect visit <= change - 1h or visit >= change + 1h
+  }
+}
+
+test "and where the clocks are odd, or the lights stop, start or move a long way" with scenarios {
+  row = each(
+    "samoa,-13.83,-171.77,Pacific/Apia,2011-12-20,24,24,weekly,",
+    "monrovia,6.3,-10.8,Africa/Monrovia,1971-12-20,24,24,weekly,",
+    "two days with one date,43,85,America/Chicago,2027-10-20,16,,weekly,",
+    "a date with no day,43,85,America/Chicago,2028-03-01,16,16,weekly,",
+    "the first row has the warning,43.07,-89.4,America/Chicago,2028-03-12,23,23,weekly,",
+    "beside the midnight sun,69.65,18.96,Europe/Oslo,2027-01-01,23:50,23,weekly,",
+    "beside the pole,89.9,-25,Europe/Ulyanovsk,2034-03-27,15:18,15:18,weekly,13:07",
+  )
+  _ = expect_hand_set_timers_work("{row}\n", 366, bedtime: each(12, 24))
 }

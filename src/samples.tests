@@ -36,6 +36,33 @@ pub fn Barn.flock(self, start: Str, target: Str, current: Str = "") -> Flock {
   flocks.read_rows(header + @row(start, target, current))[0].flock()
 }
 
+// Barns whose clocks change at different hours of the night, and by different amounts.
+pub table ChangingBarn | cells: Str {
+  madison              | "43.07,-89.4,America/Chicago"
+  anchorage            | "61.22,-149.9,America/Anchorage"
+  joensuu              | "62.6,29.76,Europe/Helsinki"
+  svalbard             | "78.22,15.65,Arctic/Longyearbyen"
+  azores               | "37.74,-25.67,Atlantic/Azores"
+  cairo                | "30.04,31.24,Africa/Cairo"
+  nuuk                 | "64.18,-51.72,America/Nuuk"
+  santiago             | "-33.45,-70.67,America/Santiago"
+  lord_howe            | "-31.55,159.08,Australia/Lord_Howe"
+  troll                | "-72.01,2.53,Antarctica/Troll"
+}
+
+pub type Change = forward | back
+
+// Returns when the barn's clocks change that way in 2027.
+pub fn ChangingBarn.clock_change(self, change: Change) -> Moment {
+  clocks = tzdata.load(@cells.cut_last(',').1 else "") else panic("that's a zone")
+  var moment = time.parse("2027-01-01T00:00:00Z") else panic("that's a time")
+  loop {
+    moment = clocks.next_change(moment) else panic("its clocks change")
+    goes_back = clocks.offset_at(moment).seconds < clocks.offset_at(moment - 1s).seconds
+    if goes_back == (change is :back) { return moment }
+  }
+}
+
 // Any flock that can be planned, even one whose time zone is wrong for its longitude.
 pub data AnyFlock { north: Tenths, east: Tenths, zone: u16, start: DayUntil2150, goal: ramp.Goal }
 

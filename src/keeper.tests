@@ -1,0 +1,182 @@
+// A keeper who sets a weekly timer by README.md's steps. The timer knows only the time of day, and
+// its clock is changed by hand. What's set comes from the saved file, and the plan only says when
+// the keeper comes and what the hens should get.
+import csv
+import time
+import zone { Zone }
+import ./minutes { MinuteOfDay, per_day }
+import ./schedule { Day }
+import ./sun
+import ./timer_file
+
+data Times { on: MinuteOfDay, off: MinuteOfDay }
+
+// Its clock is in minutes ahead of UTC. With no times, it keeps the lights off.
+data HandTimer { clock: Int, times: Times? }
+
+fn time_of_day(moment: Moment, clock: Int) -> MinuteOfDay {
+  (moment.seconds().floor_div(60) + clock).floor_mod(per_day)
+}
+
+fn HandTimer.is_on(self, now: Moment) -> Bool {
+  Times { on, off } = @times else return false
+  on == off or (time_of_day(now, @clock) - on).floor_mod(per_day) < (off - on).floor_mod(per_day)
+}
+
+fn clock_at(moment: Moment, clocks: Zone) -> Int { clocks.offset_at(moment).seconds.floor_div(60) }
+
+data SavedRow { date: Text, lit: Text, on_date: Text, on: Text, off_date: Text, off: Text }
+
+SavedRow is csv.Csv
+
+fn SavedRow.times(self) -> Times? {
+  Times { on: try minutes.from_hhmm(@on), off: try minutes.from_hhmm(@off) }
+}
+
+// A keeper can see this in the file: by the clock, `on` to `off` isn't as long as `lit`.
+fn SavedRow.spans_a_change(self) -> Bool {
+  Times { on, off } = @times() else return false
+  [on_date, off_date] = [@on_date, @off_date].filter_map(date => time.Date.read(date)) else {
+    panic("a row with times has their dates")
+  }
+
+  minutes.parse_length(@lit) != time.days_between(on_date, off_date) * per_day + off - on
+}
+
+// Returns the dates of the rows that the log should warn of.
+pub fn dates_that_span_a_change(file: Str) -> List<Text> {
+  csv.decode<SavedRow>(file, ',').filter(row => row.spans_a_change()).map(row => copy row.date)
+}
+
+// What the keeper knows of a day. If its lights stay off, `on` and `off` are just its midday.
+data KeptDay { on: Moment, midday: Moment, off: Moment, times: Times?, is_warned: Bool }
+
+fn unlit_day(noon: Moment) -> KeptDay {
+  KeptDay { on: noon, midday: noon, off: noon, times: none, is_warned: false }
+}
+
+fn kept_day(day: Day, row: SavedRow, is_warned: Bool) -> KeptDay {
+  noon = day.moment_at(sun.noon)
+  times = row.times() else return unlit_day(noon)
+  KeptDay { on: day.lights_on(), midday: noon, off: day.lights_off(), times, is_warned }
+}
+
+// Near the poles, midday may not be inside the hours of the rows on both sides of it.
+fn time_to_come(yesterday: KeptDay, today: KeptDay, tomorrow: KeptDay) -> Moment {
+  if today.times is none { return today.midday }
+  var at = today.midday
+  if tomorrow.times is not none { at = max(at, tomorrow.on - 24h) }
+  if yesterday.times is not none { at = min(at, yesterday.off + 24h - 1m) }
+  max(today.on, min(at, today.off - 1m))
+}
+
+// Begins with the eve of the start date, when the timer has no times yet.
+fn kept_days(file: Str, warned_dates: [Text], days: [Day], clocks: Zone) -> List<KeptDay> {
+  rows = csv.decode<SavedRow>(file, ',')
+  var kept: List<KeptDay> = [unlit_day(days[0].start - 12h)]
+  for at, hold in timer_file.holds(days, clocks) {
+    // Where noon is close to midnight, two rows can have one date, so the row has to bear it out.
+    is_warned = warned_dates.has(rows[at].date) and rows[at].spans_a_change()
+    for i in hold.first..=hold.last {
+      kept.push(kept_day(days[i], rows[at], is_warned and i == hold.first))
+    }
+  }
+
+  for i in 1..kept.size - 1 {
+    kept[i].midday = time_to_come(kept[i - 1], kept[i], kept[i + 1])
+  }
+
+  kept
+}
+
+// The hour on the barn's clocks from which the keeper would rather not come.
+pub type Bedtime = Int where 12 <= it <= 24
+
+// How the keeper gets the timer from one day to the next.
+type Way = leave_alone | evening(Moment) | two_middays
+
+fn way_between(today: KeptDay, tomorrow: KeptDay, bedtime: Bedtime, clocks: Zone) -> Way {
+  if today.is_warned or tomorrow.is_warned { return :two_middays }
+  if today.times == tomorrow.times
+      and clock_at(today.midday, clocks) == clock_at(tomorrow.midday, clocks) {
+    return :leave_alone
+  }
+
+  // The lights have gone off, and the new `off` has passed too.
+  evening = if tomorrow.times is none { today.off } else { max(today.off, tomorrow.off - 24h) }
+  is_long = max(today.off - today.on, tomorrow.off - tomorrow.on) >= 12h
+  is_too_late = not (12 <= clocks.to_local(evening).time.hour < bedtime)
+    or evening >= min(today.on + 24h, tomorrow.on)
+  if is_long and is_too_late { :two_middays } else { :evening(evening) }
+}
+
+// Sets `off` to today's and `on` to tomorrow's.
+fn set_at_midday(today: KeptDay, tomorrow: KeptDay, clocks: Zone) -> HandTimer {
+  // On a day that has the warning, the barn's clocks may not change until that night.
+  clock = clock_at(if today.is_warned { today.midday + 24h } else { today.midday }, clocks)
+  if today.times is none and tomorrow.times is none { return HandTimer { clock, times: none } }
+
+  // With no warning, an `on` that comes after a change is on the new time.
+  change = if tomorrow.is_warned { 0 } else { clock_at(tomorrow.midday, clocks) - clock }
+  now = time_of_day(today.midday, clock)
+  on = tomorrow.times.map(times => (times.on - change).floor_mod(per_day)) else now
+  HandTimer { clock, times: Times { on, off: today.times?.off else now } }
+}
+
+data Visit { at: Moment, timer: HandTimer }
+
+fn visits(kept: [KeptDay], bedtime: Bedtime, clocks: Zone) -> List<Visit> {
+  var made = List<Visit>(), last_way = Way.leave_alone
+  for i in 1..kept.size {
+    (today, tomorrow) = (kept[i - 1], kept[i])
+    way = way_between(today, tomorrow, bedtime, clocks)
+    if way is :two_middays or last_way is :two_middays {
+      made.push(Visit { at: today.midday, timer: set_at_midday(today, tomorrow, clocks) })
+    }
+
+    if way is :evening(at) {
+      timer = HandTimer { clock: clock_at(tomorrow.midday, clocks), times: tomorrow.times }
+      made.push(Visit { at, timer })
+    }
+
+    last_way = way
+  }
+
+  made
+}
+
+// Checks, a minute at a time, that the hens have light just when they're meant to. That leaves out
+// the last day, which may need the next season's first row. Returns when the keeper came.
+pub fn expect_hens_get_their_light(
+  file: Str,
+  warned_dates: [Text],
+  days: [Day],
+  bedtime: Bedtime,
+  clocks: Zone,
+) -> List<Moment> {
+  made = visits(kept_days(file, warned_dates, days, clocks), bedtime, clocks)
+  var timer = HandTimer { clock: 0, times: none }, next = 0
+  for i, day in days[..days.size - 1] {
+    var wrong_minutes = 0
+    for point in 0..per_day {
+      now = day.moment_at(point)
+      while next < made.size and made[next].at <= now {
+        timer = made[next].timer
+        next += 1
+      }
+
+      if day.daylight.from <= point < day.daylight.to { continue }
+
+      // To get out of a repeated hour, the next day's lights can come on before this one ends.
+      is_meant = days[i..i + 2].any(lit => {
+        lit.has_switches() and lit.lights_on() <= now < lit.lights_off()
+      })
+
+      if timer.is_on(now) != is_meant { wrong_minutes += 1 }
+    }
+
+    expect (day.date(clocks), wrong_minutes) == (day.date(clocks), 0)
+  }
+
+  made.map(visit => visit.at)
+}
