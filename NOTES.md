@@ -27,8 +27,8 @@ None.
    that the log names, or lies within the lines that a warning gives.
 9. A flock that's planned gets exactly the schedule that it would without the checks for a row of
    several lines and for EST, MST and GMT. They only warn or refuse.
-10. If I set a weekly timer as each row says, and leave it alone until the next, rules 1 to 3 hold on
-    every day.
+10. If I set a weekly timer as README.md says, it lights every day for its `lit`, early switches aside,
+    even if it knows only the time of day. So rules 1 to 3 hold on every day.
 11. With that timer, no day is shorter than the one before, unless it's at least at my target or the
     weekly limit forces it. An early switch is the only exception.
 12. A daily flock gets exactly the file and log lines that it would if there were no weekly timers.
@@ -105,6 +105,8 @@ For a weekly timer:
   before's. Lights that would be on for no time at all, with a target of 0:00, are written as off.
 - The log describes every day, counts the rows as `settings`, and warns of each row that isn't on a
   week's first day. A week is seven solar days, even where the clocks skip or repeat a date.
+- It also warns of each row whose lights are planned to come on before a change of the clocks, and to go
+  off at or after it. A new name for the same time isn't a change.
 
 For a flock with an `off_by` time:
 - `off_by` is empty, or a time from 12:00 to 23:59 that's written as a target is, and anything else

@@ -32,7 +32,9 @@ has a row a day:
 
 Times are HHMM on the barn's clocks, including daylight saving. `natural` and `lit` are real hours and
 minutes. `on` and `off` have their own dates, as either can cross midnight, and are empty on a day
-with no light at all. `sunrise` and `sunset` are empty when there isn't one.
+with no light at all. `sunrise` and `sunset` are empty when there isn't one. **A daily timer must go by
+`on_date` and `off_date`** as well as the times, or it can go wrong when the clocks change, and the log
+won't warn of that.
 
 **If you set your timer by hand,** ask to be listed as `weekly`. Your file then has a row only where the
 timer needs changing, and one more column, `until`:
@@ -43,21 +45,55 @@ timer needs changing, and one more column, `until`:
 
 - Set the timer to a row's `on` and `off`, and leave it alone through the `until` date. Here the lights
   are on from 05:06 to 21:06 every day from 23 July to 8 August.
-- Do that once the lights have gone off under the last row, and before the new `on`. That's usually
-  the evening before `date`. `on_date` and `off_date` say when the new times first apply.
+- Do that once the lights have gone off and the new `off` time has passed too, and before the old or the
+  new `on`. That's usually the evening before `date`. `on_date` and `off_date` say when the new times
+  first apply.
+- If the day is so long that this is too late at night, or the lights never go off, **use two middays**
+  instead: the day before `date`, and `date`. Each time, set `off` to that day's and `on` to the next
+  day's. If just one of those is empty, put the time of your visit in its place. On a day that has
+  times, see that the lights are on as you leave. Near the poles, where midday may not do, come at a
+  time that's well inside both rows' hours.
 - If `on` and `off` are empty, keep the lights off, as here from 12 to 22 July. The hens have just the
   daylight. That can last for months in spring and summer, while the sun lengthens the day by itself.
-- If `on` and `off` are the same time, keep the lights on around the clock.
-- Keep the timer's own clock on the barn's time. When the clocks change, change it too, and use the row
-  for that day. Its times make up for the change, so that the hens notice nothing. Lights that go off
-  at your `off_by` follow the clocks instead, so there may be no row for that day.
+- If the `on` and `off` that you're setting are the same time, keep the lights on around the clock.
+- When the clocks change, follow the steps below, and don't just set that day's row.
 - Most rows fall on the same day of the week as your start date, but not all, so look at each `until`.
-  Don't skip a row or use one early.
+  Don't skip a row, or use one earlier than these steps say.
 - `sunrise`, `sunset`, `natural` and `lit` are for the row's own `date`. The last row's `until` is just
   the end of the season, so ask for a longer schedule before then.
 
 Don't copy one row a week from a daily file instead. That can miss sunrise or sunset, and lengthen the
 day too fast.
+
+**When the clocks change,** a weekly timer's own clock has to be changed too, but nobody need be up for
+it. The rows make up for the change, so that the hens notice nothing. First ask the office to run
+`grep 'clocks change' tmp/plan.log`, and look for your flock, on that date or one beside it:
+
+    warn: the clocks change while the lights are on date="2028-03-12" flock="Hill Barn"
+
+*If there's no such warning,* the lights are off during the change. Come the evening before, once they've
+gone off and the next day's `off` time has passed, reckoned on the new time. Change the timer's clock,
+and set the next day's row. Lights that go off at your `off_by` follow the clocks, so there may be no
+row, and then only the clock changes. If that's too late at night, use the middays before and after the
+change, and change the clock at the second. At the first, set `on` an hour earlier than the file says if
+the clocks go forward, or an hour later if they go back. (It's half an hour on Lord Howe Island, and two
+hours at Troll station.)
+
+*If there's a warning,* that row's `on` is on the old time and its `off` is on the new, so by the clock
+they aren't `lit` apart. **Never set the two together,** even if they're the same time. Instead:
+
+1. At midday on the day before `date`, set `on` to the row's. Leave `off` and the timer's clock alone.
+2. At midday on `date`, put the timer's clock on the new time, even if the barn's clocks don't change
+   until that night. Set `off` to the row's, and `on` to the next row's.
+3. At midday on the day after, set `off` to that next row's.
+
+For example, with the rows' `on` and `off`, and what the timer is set to at each step:
+
+| Day, and change | Row before | Warned row | Next row | Step 1 | Step 2 | Step 3 |
+|-|-|-|-|-|-|-|
+| 24:00, forward | 2358 2358 | 2358 0058 | 0058 0058 | 2358 2358 | 0058 0058 | 0058 0058 |
+| 23:00, forward | 0039 2339 | 0039 0039 | 0139 0039 | 0039 2339 | 0139 0039 | 0139 0039 |
+| 16:00, back | 0150 1750 | 0159 1659 | 0100 1700 | 0159 1750 | 0100 1659 | 0100 1700 |
 
 **If the barn has to be dark by a set time,** put that time in the `off_by` column, as the barn's clocks
 show it. It can be from 12:00 to 23:59, and is written like a target, as `19:00` or `19`. An empty cell
@@ -130,12 +166,9 @@ its clocks. NOTES.md has the finer rules, such as how a weekly timer's settings 
 
 ## What's proved
 
-The proofs are about the plan and the times that are written. A timer can depart from the plan in two ways:
-
-- It can switch early on a day when the log warns that the clocks go back.
-- If it knows only the time of day, it can't follow a row whose `off` is more than 24 hours after its `on`
-  by the clock, and switches off a day too soon. That happens when the clocks go forward during a day
-  that's lit for over 23 hours (22 at Troll station), and the log doesn't warn of it.
+The proofs are about the plan and the times that are written. A timer can depart from the plan by
+switching early on a day when the log warns that the clocks go back. That the steps for a weekly timer
+give the planned light is only tested.
 
 **The plan.** These hold for every flock that's planned, given the sunrises and sunsets that the program
 computes.
@@ -179,6 +212,9 @@ the cells of a row. That the file has the right rows, in order, is only tested.
   stay off has none of those four cells.
 - A day counts as late just if its `off_date` and `off` are after `off_by` on its `date`. That the log
   then warns of those days is only tested.
+- A day counts as lit while the clocks change just if, by the clock, its `on` and `off` aren't `lit`
+  apart. This covers the same years and clocks. That the log then warns of those weekly rows is only
+  tested.
 - For a weekly timer, the season is split into runs of days, with none left out. Each day of a run has
   the same `on` and `off` as its first, and a new run begins only where they change. Each run's `until`
   is only tested.
@@ -207,8 +243,11 @@ the cells of a row. That the file has the right rows, in order, is only tested.
   model. So is that `--days` changes none of them.
 - That a timer that's set by a weekly file, and left alone between rows, switches at the planned
   moments and keeps the rules above, early switches aside. It's replayed for generated flocks, on a
-  timer that knows `on_date` and `off_date`. No test replays one that knows only the time of day.
-- That a weekly flock's `settings` and midweek warnings in the log match its file.
+  timer that knows `on_date` and `off_date`.
+- That the steps above give every day its `lit`, on a timer that knows only the time of day and whose
+  clock is changed by hand. It's replayed a minute at a time from the saved file and the log, for
+  generated flocks, and across both of ten barns' clock changes with nobody up within an hour of them.
+- That a weekly flock's `settings`, and its warnings of midweek rows and clock changes, match its file.
 - That `off_by` moves each day's lights just as NOTES.md says, against a slow model, including where the
   clocks repeat or skip that time. Both kinds of timer are replayed with it, and a daily timer's
   warnings are compared with its saved file.

@@ -83,6 +83,7 @@ pub fn log_season(flock: Flock, days: [Day]) {
     :weekly => {
       holds = timer_file.holds(days, flock.zone)
       warn_of_midweek_settings(holds, days, flock)
+      warn_of_clock_changes(holds, days, flock)
       logging.info("planned", [
         ("days", "{days.size}"),
         ("settings", "{holds.size}"),
@@ -99,6 +100,15 @@ fn warn_of_midweek_settings(holds: [Hold], days: [Day], flock: Flock) {
     logging.warn("the timer needs setting in midweek", [
       ("date", "{days[hold.first].date(flock.zone)}"),
     ])
+  }
+}
+
+// A timer that has no dates can't be set to both of such a row's times at once.
+fn warn_of_clock_changes(holds: [Hold], days: [Day], flock: Flock) {
+  for hold in holds {
+    day = days[hold.first]
+    if not day.is_lit_as_clocks_change(flock.zone) { continue }
+    logging.warn("the clocks change while the lights are on", [("date", "{day.date(flock.zone)}")])
   }
 }
 

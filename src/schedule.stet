@@ -476,6 +476,12 @@ fn Day.moved_earlier(self, wanted: Int) -> Day {
   Day { ..self, lights: Span { from: off - @lit(), to: off } }
 }
 
+// The lights come on by the old time and go off by the new.
+pub fn Day.is_lit_as_clocks_change(self, clocks: Zone) -> Bool {
+  @has_switches()
+    and clocks.offset_at(@lights_on()).seconds != clocks.offset_at(@lights_off()).seconds
+}
+
 // When the clocks go back, an hour's times come twice, and a timer acts on the first. So HHMM can't
 // name a moment in the second pass: the lights would switch an hour early.
 pub fn Day.switches_at_repeated_time(self, clocks: Zone) -> Bool {

@@ -159,6 +159,25 @@ spec fn is_late(row: Row, off_by: Int) -> Bool {
   time.epoch_day(off_date) * 1440 + off > time.epoch_day(date) * 1440 + off_by
 }
 
+// By the clock, a row's "on" and "off" are `lit` apart, except on just the days that count as lit
+// while the clocks change. So any other row can be set on a timer that has no dates.
+pub proof fn other_rows_span_their_length(day: Day, clocks: Zone) {
+  require day.has_switches()
+  require can_be_written(day.lights_on(), clocks), can_be_written(day.lights_off(), clocks)
+
+  claim if row_for(day, clocks) returns row {
+    day.is_lit_as_clocks_change(clocks) == (minutes_by_the_clock(row) != day.lit())
+  }
+}
+
+spec fn minutes_by_the_clock(row: Row) -> Int {
+  on_date = time.parsed_date(row.on_date else "") else return -1
+  off_date = time.parsed_date(row.off_date else "") else return -1
+  on = minutes.from_hhmm(row.on else "") else return -1
+  off = minutes.from_hhmm(row.off else "") else return -1
+  (time.epoch_day(off_date) - time.epoch_day(on_date)) * 1440 + off - on
+}
+
 // Returns the date and the time to write for a switch.
 fn switch_cells(moment: Moment, clocks: Zone) -> (Text, Text) {
   claim if moment.micros() % 60_000_000 == 0 and can_be_written(moment, clocks) {
