@@ -804,3 +804,16 @@ test "and where the clocks are odd, or the lights stop, start or move a long way
   )
   _ = expect_hand_set_timers_work("{row}\n", 366, bedtime: each(12, 24))
 }
+
+const short_current_warning = "warn: the current lighting is shorter than the daylight, so check it"
+
+test "it warns of a list that's cut off in its current lighting, and plans it as it is"
+    with scenarios {
+  with_flocks("Hill Barn,{madison},2027-12-01,16:00,1", () => {
+    run = run_command("flocks.csv out --days 7")
+    expect (run.exit_code, run.stdout) == (0, "planned 1 of 1 flock\n")
+    expect warnings(run.stderr) == ["{short_current_warning} flock=\"Hill Barn\""]
+    expect read_file("out/Hill Barn.csv")?.lines().get(1)
+      == "2027-12-01,0709,1624,9:15,9:15,2027-12-01,0709,2027-12-01,1624"
+  })
+}
