@@ -817,3 +817,36 @@ test "it warns of a list that's cut off in its current lighting, and plans it as
       == "2027-12-01,0709,1624,9:15,9:15,2027-12-01,0709,2027-12-01,1624"
   })
 }
+
+// Plans a flock whose row ends with this text for `current`, and checks the warning against the
+// first row of its file.
+fn expect_short_current_is_warned(row_start: Str, current: Str, timer: flocks.Timer) {
+  with_flocks("", () => {
+    write_file("flocks.csv", "timer,{header}{timer.name},{row_start}{current}")
+    run = run_command("flocks.csv out --days 9")
+    length = if current.is_empty() { 0 } else { minutes.parse_length(current) }
+    expect run.exit_code == if length is none { 1 } else { 0 }
+    lit_before = length else return
+    file = read_file("out/barn.csv") else panic("it was planned")
+    natural =
+      minutes.parse_length(csv.decode<SavedDay>(file, ',')[0].natural) else panic("it's a length")
+    expect lines_of("barn", run.stderr).count(line => line == short_current_warning)
+      == if 0 < lit_before < natural { 1 } else { 0 }
+  })
+}
+
+test "wherever that cell is cut, it warns once if what's left is above 0:00 and under the daylight" (
+  any_flock: AnyFlock,
+  timer: flocks.Timer,
+) with scenarios {
+  (row_start, some(current)) = any_flock.row("barn").trim().cut_last(',') else panic("it has cells")
+  for size in 0..=current.size {
+    expect_short_current_is_warned("{row_start},", current[..size], timer)
+  }
+}
+
+test "that's the start date's daylight, here 13:12, whatever the target" with scenarios {
+  current = each("0", "0:01", "13:11", "13:12", "13:13")
+  row_start = "barn,{madison},2027-09-01,{each("10", "16")},"
+  expect_short_current_is_warned(row_start, current, each(flocks.Timer.all))
+}
