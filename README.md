@@ -146,6 +146,16 @@ that takes more than one line gets, whether it's planned or refused:
 So run `grep 'several lines' tmp/plan.log`, and look at those lines of the list. A header that takes more
 than one line stops the run with exit code 2, before anything is written.
 
+**A list that's cut off** in its last cell can still look whole, as when a `current` of `14:00` becomes
+`1`. So a flock whose `current` is above 0:00, but shorter than its start date's `natural`, gets one
+warning. It's still planned as listed, and the exit code doesn't change:
+
+    warn: the current lighting is shorter than the daylight, so check it flock="Hill Barn"
+
+So run `grep 'is shorter' tmp/plan.log`. **That doesn't catch every cut.** There's no warning if `current` is
+left empty, as 0, or at least as long as the daylight, as when `14:30` becomes `14`, or for any length in
+the polar night. Nor is there one if the cut leaves a valid value in another column, or loses whole rows.
+
 **Time zones.** Name a place whose clocks are the barn's, such as America/New_York. EST, MST and GMT are
 refused, since they have no daylight saving, though people write them for clocks that do change. For a
 timer that stays on standard time all year, use one of these:
@@ -263,6 +273,7 @@ the cells of a row. That the file has the right rows, in order, is only tested.
 - That every line of a list is empty, is the header, is a row that the log names, or lies within the
   lines that a warning gives, by reading back the log of generated lists. So is that a header of
   several lines stops the run.
+- The warning that `current` is shorter than the daylight, with generated flocks' cells cut at every point.
 - That EST, MST and GMT are refused, and that every other IANA name gives its own zone. Each is tried.
 - That each schedule is saved under its own flock's name, never over the list, and is left whole by a
   crash. test/run.sh also plans 900 flocks with the built program: alone, among 900 broken rows,

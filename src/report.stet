@@ -127,6 +127,11 @@ fn warn_of_doubtful_details(flock: Flock, first_day: Day) {
     logging.warn("the current lighting is longer than the target, and is cut on the start date")
   }
 
+  // Lights can't make a day shorter, so the list may have been cut off in this cell.
+  if 0 < flock.goal.current < first_day.natural() {
+    logging.warn("the current lighting is shorter than the daylight, so check it")
+  }
+
   // Even in the far west of China, the sun is highest only a little after 15:00.
   noon = first_day.clock_at(sun.noon, flock.zone).time
   if noon.hour is not 8..=15 {
