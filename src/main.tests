@@ -600,7 +600,7 @@ test "a mistake in off_by refuses just that flock" with scenarios {
 test "two columns for off_by stop the run" with scenarios {
   with_flocks("", () => {
     row = "Hill Barn,43.07,-89.40,America/Chicago,2027-11-01,16:00,16:00,19:00,20:00\n"
-    write_file("flocks.csv", "{header.trim()},off_by,OFF_BY\n{row}")
+    write_file("flocks.csv", "{header.trim()},off_by,{each("OFF_BY", "Off By")}\n{row}")
     expect run_command("flocks.csv out --days 7") == refusal("two columns are called off_by")
   })
 }
@@ -849,4 +849,21 @@ test "that's the start date's daylight, here 13:12, whatever the target" with sc
   current = each("0", "0:01", "13:11", "13:12", "13:13")
   row_start = "barn,{madison},2027-09-01,{each("10", "16")},"
   expect_short_current_is_warned(row_start, current, each(flocks.Timer.all))
+}
+
+test "a column that's headed off by, with a space, is off_by" with scenarios {
+  with_flocks("", () => {
+    write_file(
+      "flocks.csv",
+      "flock,latitude,longitude,Time-Zone,start,target,current,off by\n"
+        + "Hill Barn,{madison},2027-12-01,16:00,16:00,19:00\n"
+        + "Long Day,{madison},2027-12-01,20:00,20:00,18:00\n",
+    )
+    run = run_command("flocks.csv out --days 7")
+    expect (run.exit_code, run.stdout) == (0, "planned 2 of 2 flocks\n")
+    expect warnings(run.stderr)
+      == ["{late_warning("2027-12-01", "2027-12-07", 7)} flock=\"Long Day\""]
+    expect read_file("out/Hill Barn.csv")?.lines().get(1)
+      == "2027-12-01,0709,1624,9:15,16:00,2027-12-01,0300,2027-12-01,1900"
+  })
 }
