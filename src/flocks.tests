@@ -322,3 +322,50 @@ test "off_by runs from 12:00 to 23:59, and anything else is a mistake" {
     each("0", "7:00", "11:59", "24:00", "1900", "19:0", "19:60", "7pm", "dusk")
   ) fails Mistake.off_by
 }
+
+// What someone might type between the words of a heading.
+table Joiner    | text: Str | is_underscore: Bool {
+  underscore    | "_"       | true
+  space         | " "       | true
+  no_break      | "\u{a0}"  | true
+  hyphen        | "-"       | true
+  nothing       | ""        | false
+  dot           | "."       | false
+  two_spaces    | "  "      | false
+  spaced_hyphen | " - "     | false
+}
+
+fn Joiner.heading(self, column: Str) -> Text { column.replace("_", @text) }
+
+// The columns come from the program, so that one that's added later is tried too.
+const columns_of_several_words: List<Text> =
+  csv.column_names<Cells>().filter(name => name.has('_')).map(name => "{name}")
+
+test "in any heading, a space or a hyphen is an underscore, and other spellings are ignored" {
+  (column, joiner) = (each(columns_of_several_words), each(Joiner.all))
+  names = csv.column_names<Cells>().join(",")
+  heading = each(joiner.heading(column), " {joiner.heading(column).upper_ascii()} ")
+
+  // Each cell has its column's name.
+  text = "{names.replace(column, heading)}\n{names}\n"
+  if joiner.is_underscore {
+    expect read_rows(text)[0].cells == read_rows("{names}\n{names}\n")[0].cells
+  } else if may_be_left_out(column) {
+    expect read_rows(text)[0].cells == read_rows("{names}\n{names.replace(column, "")}\n")[0].cells
+  } else {
+    expect read_rows(text) fails MissingColumn { name: column }
+  }
+}
+
+test "two headings stop the run just if they name one of the program's columns" {
+  (column, first, second) = (each(columns_of_several_words), each(Joiner.all), each(Joiner.all))
+  if not first.is_underscore { return }
+  names = csv.column_names<Cells>().join(",").replace(column, first.heading(column))
+  text =
+    "{names},{first.heading("our_notes")},{second.heading("our_notes")},{second.heading(column)}\n"
+  if second.is_underscore {
+    expect read_rows(text) fails RepeatedColumn { name: column }
+  } else {
+    expect read_rows(text).is_empty()
+  }
+}
