@@ -74,6 +74,8 @@ about 23:30, as for a barn in Cairo.
 - Columns may come in any order and any case. Other columns, empty rows and spaces around a cell are
   ignored. The whole run stops if one of the seven columns is missing or comes twice, if `timer` or
   `off_by` comes twice, or if the header isn't valid CSV.
+- Between a heading's words, a no-break space counts as a space. Two spaces, a tab or a dash that isn't
+  the keyboard's hyphen make another spelling, which is ignored.
 - `timer` is empty, `daily` or `weekly`, in any case of letters, and anything else refuses the flock.
   Without the column, or with an empty cell, the timer is daily.
 - A row is empty if its cells have nothing but spaces and line breaks, so it gets no warning even if it

@@ -15,7 +15,12 @@ Build it with `stet build`, which writes tmp/main. List the flocks in a CSV file
 South and west are negative. `current` is how long the flock's day is lit now, and is empty if it
 has only daylight. The list may also have a `timer` column: empty or `daily` for a timer that takes new
 times every day, or `weekly` for one that's set by hand. And it may have an `off_by` column, for a barn
-that has to be dark by a set time. Then run:
+that has to be dark by a set time.
+
+Headings can be in any case, and a space or a hyphen between their words is read as an underscore, so
+`Off By` and `time-zone` work. Two headings that name the same one of these columns stop the run. **Any
+other spelling is ignored without a word,** as a column of notes is: `offby`, `off - by` and `lights off`
+set no time. Then run:
 
     tmp/main sample.csv tmp/schedules 2> tmp/plan.log
 

@@ -106,7 +106,7 @@ pub fn read_rows(text: Str) -> List<Row> {
   }
 
   header = sheet.header(text)
-  columns: List<Text> = header.cells.map(name => unicode.trim(name).lower_ascii())
+  columns: List<Text> = header.cells.map(heading => column_name(heading))
   for name in csv.column_names<Cells>() {
     if not columns.has(name) and not may_be_left_out(name) { fail MissingColumn { name } }
     if columns.count(column => column == name) > 1 { fail RepeatedColumn { name } }
@@ -123,6 +123,11 @@ pub fn read_rows(text: Str) -> List<Row> {
 
   mark_shared_names(edit rows)
   rows
+}
+
+// A space or a hyphen between words is an underscore. So is a no-break space, which looks the same.
+fn column_name(heading: Str) -> Text {
+  unicode.trim(heading).lower_ascii().replace(" ", "_").replace("\u{a0}", "_").replace("-", "_")
 }
 
 fn by_column(cells: [Text], columns: [Text]) -> Cells {
