@@ -867,3 +867,15 @@ test "a column that's headed off by, with a space, is off_by" with scenarios {
       == "2027-12-01,0709,1624,9:15,16:00,2027-12-01,0300,2027-12-01,1900"
   })
 }
+
+test "a day that leaves the repeated hour gets a warning only if it can't stay in time"
+    with scenarios {
+  expect_off_by_log("{madison},2027-11-05,16:00,16:00,,17:30", 7, [
+    late_warning("2027-11-05", "2027-11-06", 2),
+    `info: planned days=7 target_reached="2027-11-05"`,
+  ])
+  expect_off_by_log("{madison},2027-11-07,15:30,15:30,,17:00", 7, [
+    late_warning("2027-11-07", "2027-11-07", 1),
+    `info: planned days=7 target_reached="2027-11-07"`,
+  ])
+}

@@ -495,3 +495,15 @@ test "and for clocks that change beside off_by, or just as the moved lights come
     expect_switches_in_order(flock, 10)
   }
 }
+
+test "a day that's in time stays so as it leaves the repeated hour, on either timer" {
+  // The lights would have come on at 01:30, after the clocks went back, and the sun sets at 16:43.
+  flock = Flock { ..Barn.madison.flock("2027-11-07", "16", current: "16"), timer: each(Timer.all) }
+  expect switch_times(with_off_by(flock, "17:30"), 2) == ["0159-1659", "0130-1730"]
+}
+
+test "unless it would then go off before sunset" {
+  flock = Barn.madison.flock("2027-11-07", "15:30", current: "15:30")
+  timed = with_off_by(Flock { ..flock, timer: each(Timer.all) }, "17:00")
+  expect switch_times(timed, 2) == ["0200-1730", "0130-1700"]
+}
