@@ -182,6 +182,13 @@ pub fn plan(flock: Flock, days: SeasonDays) -> List<Day> {
     every day in result { day.daylight.to <= day.lights.to + day.slide }
   }
 
+  // Leaving the repeated hour makes no day late if an allowed move would keep it in time.
+  claim if succeeds and flock.off_by is some(off_by) {
+    every i in 0..days {
+      is_not_needlessly_late(result[i], earliest_on(result, i), off_by, flock.zone)
+    }
+  }
+
   if not fits_calendar(flock.start, days) { fail OffTheCalendar {} }
   season = match flock.timer {
     :daily => daily_season(flock, days)
@@ -213,6 +220,25 @@ pub proof fn off_by_changes_no_length(flock: Flock, days: SeasonDays) {
       and plan(Flock { ..flock, off_by: none }, days) returns unmoved {
     every i in 0..days { moved[i].lit() == unmoved[i].lit() }
   }
+}
+
+// The day is in time, or would be late where it was, or has no way out that's in time.
+spec fn is_not_needlessly_late(day: Day, earliest: Moment, off_by: OffBy, clocks: Zone) -> Bool {
+  not day.goes_off_late(off_by, clocks)
+    or day.slid_by(0) is some(unslid) and unslid.goes_off_late(off_by, clocks)
+    or every slide in 1 - per_day..per_day {
+      if day.slid_by(slide) is some(other) {
+        other.lights_on() < earliest
+          or other.switches_at_repeated_time(clocks)
+          or other.goes_off_late(off_by, clocks)
+      }
+    }
+}
+
+spec fn earliest_on(season: [Day], i: Int) -> Moment {
+  require 0 <= i < season.size
+
+  if i == 0 { season[0].start } else { season[i - 1].lights_off() }
 }
 
 // What `plan` needs to know of either timer's season, before any lights are moved.

@@ -1,4 +1,4 @@
-import ./samples { AnyFlock, Barn, on_weekly_timer, with_off_by }
+import ./samples { AnyFlock, Barn, ChangingBarn, on_weekly_timer, with_off_by }
 
 test "the season begins on the start date, on either side of the date line" {
   flock = each(Barn.madison, Barn.otago, Barn.kiritimati, Barn.kashgar).flock("2027-09-01", "16")
@@ -152,6 +152,40 @@ fn model_move(days: [Day], last_minute: Int) -> List<Day> {
   days.map(day => if day.has_switches() { Day { ..day, lights } } else { day })
 }
 
+// Whether the clocks showed this moment's time before they last went back.
+fn model_is_repeat(moment: Moment, clocks: Zone) -> Bool {
+  went_back = 1s * (clocks.offset_at(moment - 24h).seconds - clocks.offset_at(moment).seconds)
+  went_back > 0s and clocks.to_local(moment - went_back) == clocks.to_local(moment)
+}
+
+fn model_has_repeat(day: Day, clocks: Zone) -> Bool {
+  model_is_repeat(day.lights_on(), clocks) or model_is_repeat(day.lights_off(), clocks)
+}
+
+fn model_is_in_time(day: Day, off_by: Int, clocks: Zone) -> Bool {
+  clocks.format("%F %H%M", day.lights_off()) <= "{day.date(clocks)} {minutes.to_hhmm(off_by)}"
+}
+
+// Lists every move that gets the lights out of the repeated hour, and then chooses among them.
+fn model_way_out(day: Day, earliest: Moment, off_by: Int, clocks: Zone) -> Day {
+  if not day.has_switches() or not model_has_repeat(day, clocks) { return day }
+  may_pass_noon = day.natural() == 0 and day.lights.to < day.daylight.to
+  var allowed = List<Day>()
+  for slide in reverse -1440..=1440 {
+    (on, off) = (day.lights.from + slide, day.lights.to + slide)
+    if on > day.daylight.from or off > 1440 or off < day.daylight.to and not may_pass_noon {
+      continue
+    }
+
+    moved = Day { ..day, slide }
+    if moved.lights_on() >= earliest and not model_has_repeat(moved, clocks) { allowed.push(moved) }
+  }
+
+  in_time = allowed.filter(moved => model_is_in_time(moved, off_by, clocks))
+  if model_is_in_time(day, off_by, clocks) and not in_time.is_empty() { allowed = in_time }
+  allowed.min_by(moved => moved.slide.abs()) else day
+}
+
 fn expect_plan_matches_model(flock: Flock, season: Int) {
   off_by = flock.off_by else panic("the flock has a time")
   unmoved = plan(Flock { ..flock, off_by: none }, season + 7).map(day => Day { ..day, slide: 0 })
@@ -164,7 +198,12 @@ fn expect_plan_matches_model(flock: Flock, season: Int) {
     }
   }
 
-  expect plan(flock, season) == avoid_repeated_times(moved[..season], flock.zone)
+  for i in 0..season {
+    earliest = if i == 0 { moved[0].start } else { moved[i - 1].lights_off() }
+    moved[i] = model_way_out(moved[i], earliest, off_by, flock.zone)
+  }
+
+  expect plan(flock, season) == moved[..season]
 }
 
 type UpToTenWeeks = Int where 1 <= it <= 70
@@ -197,6 +236,19 @@ test "and where the clocks repeat or skip off_by, skip a date, or have odd secon
   flock = flocks.read_rows("{samples.header}a,{cells},{length},{length}")[0].flock()
   timed = Flock { ..flock, timer: each(Timer.all) }
   expect_plan_matches_model(with_off_by(timed, each("12:00", "22:59", "23:00", "23:45")), 10)
+}
+
+test "and where off_by has the lights come on, or go off, around a repeated hour" {
+  barn = each(ChangingBarn.all)
+  change = barn.clock_change(:back)
+  row = "a,{barn.cells},{time.date(change - 48h)},16,16"
+  flock = Flock { ..flocks.read_rows(samples.header + row)[0].flock(), timer: each(Timer.all) }
+  for length in 10 * 60..=24 * 60 by 35 {
+    for off_by in 12 * 60..24 * 60 by 25 {
+      goal = ramp.Goal { target: length, current: length }
+      expect_plan_matches_model(Flock { ..flock, goal, off_by }, 4)
+    }
+  }
 }
 
 test "a season with off_by can begin and end with the calendar" {
