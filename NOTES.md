@@ -34,6 +34,7 @@ None.
 12. A daily flock gets exactly the file and log lines that it would if there were no weekly timers.
 13. `off_by` changes no day's lit length, unless there's an early switch.
 14. On every day, the lights are off by my `off_by` time, or the log warns of that day.
+15. Leaving the repeated hour makes no day late if an allowed move would keep it in time.
 
 An *early switch* is one that can't be moved out of the hour that repeats when clocks go back. HHMM
 can't name a moment in the second pass, so the timer switches in the first, and the log warns of that
@@ -124,7 +125,7 @@ For a flock with an `off_by` time:
   days before the change and those after it move separately.
 - If the clocks show the time twice, it's the first that counts. If they skip it, the lights go off in
   the last minute before the jump.
-- Only then is a switch moved out of a repeated hour, by as little as it can be, even if that makes the
-  lights late.
+- Only then is a switch moved out of a repeated hour. A day that isn't late takes the smallest allowed
+  move that keeps it in time. If there's none, or it's late anyway, it takes the smallest allowed move.
 - A day is late if its `off_date` and `off` are after `off_by` on its `date`. That includes lights that
   add nothing to the daylight, or are on around the clock. A day whose lights stay off is never late.

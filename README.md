@@ -113,7 +113,8 @@ As the second row shows, **the lights can still be late**:
 - They stay on until sunset, even if that's after your time. A weekly timer has the same times for up to
   a week, so its lights stay on until the latest sunset of those days.
 - They aren't moved to come on before mean solar midnight, so a very long day may not fit.
-- When the clocks go back, a switch is moved out of the repeated hour, which can make that day late.
+- When the clocks go back, a switch is moved out of the repeated hour. That makes the day late only if
+  there's no way out that's in time, as when moving earlier would cut into the daylight.
 
 The log warns of each stretch of late days, so run `grep 'later than off_by' tmp/plan.log`:
 
@@ -203,6 +204,8 @@ computes.
 - On a weekly timer, no day is shorter than the one before, unless it's at least at the target, or has
   gained at least fifteen minutes on the week before. That it reaches the target is only tested.
 - Each day is lit for just as long as it would be with no `off_by`.
+- Leaving the repeated hour makes no day late if an allowed move would keep it in time. Which moves are
+  allowed, and that the smallest is taken, are only tested.
 
 **The move for `off_by`.** These are proved of the move itself, given each day's deadline. Finding that
 deadline from your `off_by`, and that the move is made for your flock, are only tested. When the clocks go
@@ -264,8 +267,8 @@ the cells of a row. That the file has the right rows, in order, is only tested.
   generated flocks, and across both of ten barns' clock changes with nobody up within an hour of them.
 - That a weekly flock's `settings`, and its warnings of midweek rows and clock changes, match its file.
 - That `off_by` moves each day's lights just as NOTES.md says, against a slow model, including where the
-  clocks repeat or skip that time. Both kinds of timer are replayed with it, and a daily timer's
-  warnings are compared with its saved file.
+  clocks repeat or skip that time, and the move out of a repeated hour. Both kinds of timer are replayed
+  with it, and a daily timer's warnings are compared with its saved file.
 - That a switch is moved out of a repeated hour, and that the log warns on the days that it isn't. So is
   that a timer gets each "off" before the next "on", unless the sun is up for over 20 hours that day.
 - That on a daily timer a day is never shorter than the one before, except as daylight shrinks toward

@@ -648,9 +648,9 @@ test "it warns of lights that are stopped by solar midnight, the sun or a repeat
     late_warning("2027-04-04", "2027-04-07", 4),
     `info: planned days=7 target_reached="2027-04-01"`,
   ])
-  expect_off_by_log("{madison},2027-11-06,17,17,,18:45", 3, [
+  expect_off_by_log("{madison},2027-11-07,15:30,15:30,,17:00", 7, [
     late_warning("2027-11-07", "2027-11-07", 1),
-    `info: planned days=3 target_reached="2027-11-06"`,
+    `info: planned days=7 target_reached="2027-11-07"`,
   ])
 }
 
@@ -868,14 +868,12 @@ test "a column that's headed off by, with a space, is off_by" with scenarios {
   })
 }
 
-test "a day that leaves the repeated hour gets a warning only if it can't stay in time"
-    with scenarios {
+test "a day that stays in time as it leaves the repeated hour gets no warning" with scenarios {
   expect_off_by_log("{madison},2027-11-05,16:00,16:00,,17:30", 7, [
     late_warning("2027-11-05", "2027-11-06", 2),
     `info: planned days=7 target_reached="2027-11-05"`,
   ])
-  expect_off_by_log("{madison},2027-11-07,15:30,15:30,,17:00", 7, [
-    late_warning("2027-11-07", "2027-11-07", 1),
-    `info: planned days=7 target_reached="2027-11-07"`,
+  expect_off_by_log("{madison},2027-11-06,17,17,,18:45", 3, [
+    `info: planned days=3 target_reached="2027-11-06"`,
   ])
 }

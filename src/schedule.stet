@@ -197,7 +197,7 @@ pub fn plan(flock: Flock, days: SeasonDays) -> List<Day> {
 
   spec unmoved = season
   moved = move_and_cut(season, flock, days)
-  planned = avoid_repeated_times(moved, flock.zone)
+  planned = avoid_repeated_times(moved, flock.off_by, flock.zone)
   prove every i in 0..days { planned[i].lit() == moved[i].lit() }
   prove every i in 0..days {
     planned[i].lit() == unmoved[i].lit()
@@ -521,18 +521,23 @@ fn is_repeat(moment: Moment, clocks: Zone) -> Bool {
 
 // A day's lights may slide back into the day before, as far as the moment that its lights go off.
 // Otherwise an "on" could be stuck in the second pass, and reach the timer before that "off".
-fn avoid_repeated_times(season: [Day], clocks: Zone) -> List<Day> {
+fn avoid_repeated_times(season: [Day], off_by: OffBy?, clocks: Zone) -> List<Day> {
   proved require every day in season { day.slide == 0 }
   proved require every i in 1..season.size { season[i].start - season[i - 1].start == 24h }
 
   claim result.size == season.size
   claim every i in 0..season.size { is_same_but_for_slide(result[i], season[i]) }
   claim every i in 1..season.size { result[i - 1].lights_off() <= result[i].lights_on() }
+  claim if off_by is some(due) {
+    every i in 0..season.size {
+      is_not_needlessly_late(result[i], earliest_on(result, i), due, clocks)
+    }
+  }
 
   var slid = List<Day>()
   for day in season {
     earliest = slid.last()?.lights_off() else day.start
-    slid.push(day.avoiding_repeated_times(earliest, clocks))
+    slid.push(day.avoiding_repeated_times(earliest, off_by, clocks))
   }
 
   slid
@@ -545,21 +550,53 @@ spec fn is_same_but_for_slide(a: Day, b: Day) -> Bool {
     and a.are_lights_off == b.are_lights_off
 }
 
-// Slides the lights as little as it can to keep both switches out of that second pass. If they have
-// no room to slide, they stay where they are, and the log warns of it.
-fn Day.avoiding_repeated_times(self, earliest: Moment, clocks: Zone) -> Day {
+// Slides the lights as little as it can to keep both switches out of that second pass, and to keep
+// a day that's in time from being late. If they have no room to slide, they stay where they are,
+// and the log warns of it.
+fn Day.avoiding_repeated_times(self, earliest: Moment, off_by: OffBy?, clocks: Zone) -> Day {
+  proved require @slide == 0
+
   claim is_same_but_for_slide(result, self)
   claim if @lights_on() >= earliest { result.lights_on() >= earliest }
+  claim if off_by is some(due) { is_not_needlessly_late(result, earliest, due, clocks) }
 
   if not @switches_at_repeated_time(clocks) { return self }
-  for distance in 1..per_day {
-    for slide in [distance, -distance] {
-      day = @slid_by(slide) else continue
-      if day.lights_on() >= earliest and not day.switches_at_repeated_time(clocks) { return day }
+  if off_by is some(due)
+      and not @goes_off_late(due, clocks)
+      and @nearest_way_out(earliest, due, clocks) is some(in_time) {
+    return in_time
+  }
+
+  @nearest_way_out(earliest, none, clocks) else self
+}
+
+// Returns the lights after the smallest slide that gets them out of the second pass, and has them
+// off by `off_by` if there's one. The later slide wins a tie.
+fn Day.nearest_way_out(self, earliest: Moment, off_by: OffBy?, clocks: Zone) -> Day? {
+  claim if result is some(day) {
+    is_same_but_for_slide(day, self) and day.is_way_out(earliest, off_by, clocks)
+  } else {
+    every slide in 1 - per_day..per_day {
+      if slide != 0 and @slid_by(slide) is some(day) {
+        not day.is_way_out(earliest, off_by, clocks)
+      }
     }
   }
 
-  self
+  for distance in 1..per_day {
+    for slide in [distance, -distance] {
+      day = @slid_by(slide) else continue
+      if day.is_way_out(earliest, off_by, clocks) { return day }
+    }
+  }
+
+  none
+}
+
+fn Day.is_way_out(self, earliest: Moment, off_by: OffBy?, clocks: Zone) -> Bool {
+  @lights_on() >= earliest
+    and not @switches_at_repeated_time(clocks)
+    and not (off_by is some(due) and @goes_off_late(due, clocks))
 }
 
 // Returns none if the lights would run past the solar day, or no longer cover the daylight. In the

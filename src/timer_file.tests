@@ -402,11 +402,17 @@ test "lights that would go off after midnight are moved back to their own date" 
   expect rows(flock, 1)[0].ends_with(",20:00,2027-12-01,0330,2027-12-01,2330")
 }
 
-test "only then is a switch moved out of a repeated hour, to whichever end is nearer" {
+test "only then is a switch moved out of a repeated hour, to the nearer end that's in time" {
   // These would have come on at 01:15 and 01:45, after the clocks went back from 02:00 to 01:00.
   flock = Barn.madison.flock("2027-11-07", "17", current: "17")
   expect switch_times(with_off_by(flock, "18:15"), 2) == ["0159-1759", "0115-1815"]
-  expect switch_times(with_off_by(flock, "18:45"), 2) == ["0200-1900", "0145-1845"]
+  expect switch_times(with_off_by(flock, "18:45"), 2) == ["0159-1759", "0145-1845"]
+}
+
+test "or just to the nearer end, if the day is late anyway" {
+  // These would have come on at 01:43, and gone off at sunset.
+  flock = Barn.madison.flock("2027-11-07", "15", current: "15")
+  expect switch_times(with_off_by(flock, "16:00"), 1) == ["0200-1700"]
 }
 
 test "the file has the very time of off_by, even on clocks with odd seconds" {
