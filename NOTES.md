@@ -17,8 +17,8 @@ None.
    two exceptions: the weekly limit of rule 1 wins over this rule, and an early switch can make a day
    shorter than the one before. On a weekly timer it grows in steps.
 5. A time that's written for the timer as HHMM reads back as the same minute.
-6. Every line of the log names its flock, so the office can see who hit the weekly limit or had days
-   with no sunrise.
+6. Every line that's logged while flocks are planned names its flock, so the office can see who hit the
+   weekly limit or had days with no sunrise.
 7. A mistake in one flock's details never costs another flock its schedule. There are two exceptions.
    Two flocks with one name are both refused, even if one of them is a line inside a note. And a stray
    quote can hide another row in a note, unless that row is whole by itself on one line. Rule 8 holds

@@ -26,7 +26,8 @@ set no time. Then run:
 
 That plans 365 days from each flock's start date, or another number with `--days N`. It exits with 0
 if every flock was planned, with 1 if some weren't, and with 2 if it couldn't start. A flock that
-isn't planned keeps any schedule that an earlier run saved.
+isn't planned keeps any schedule that an earlier run saved. A flock whose schedule's file is a symbolic
+link isn't planned, and the link and what it points to are left alone.
 
 **The schedules.** Each flock gets a file, such as `tmp/schedules/Hill Barn.csv`. For a daily timer it
 has a row a day:
@@ -283,6 +284,9 @@ the cells of a row. That the file has the right rows, in order, is only tested.
   several lines stops the run.
 - The warning that `current` is shorter than the daylight, with generated flocks' cells cut at every point.
 - That EST, MST and GMT are refused, and that every other IANA name gives its own zone. Each is tried.
+- That a link, a folder or a pipe in a schedule's place gets only its flock's tagged refusal, by
+  test/in_the_way.sh. A link that's made just as its flock is being planned is still refused, but can
+  get an untagged line of advice from the runtime.
 - That each schedule is saved under its own flock's name, never over the list, and is left whole by a
   crash. test/run.sh also plans 900 flocks with the built program: alone, among 900 broken rows,
   with notes of two lines, with half of them on weekly timers, and with an `off_by` for most of them.

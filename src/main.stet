@@ -3,6 +3,7 @@
 // Plans every flock in a list, several at a time, and saves each one's schedule in a folder.
 import cli
 import cores
+import file_details
 import io
 import logging
 import system
@@ -27,6 +28,9 @@ const could_not_start: u8 = 2
 
 // The flock's schedule would have been saved over the list of flocks.
 data WouldReplaceList {}
+
+// The flock's schedule would have been saved through a symbolic link.
+data FileIsLink {}
 
 // Only `plan_and_log` logs, and it tags each line. The other two say why a run can't start.
 claim never uses Log except [plan_and_log, cli.report, io.report]
@@ -71,6 +75,7 @@ fn plan_and_log(row: flocks.Row, options: Options) -> Bool {
         flocks.MisleadingZone(misleading) => misleading.message()
         schedule.OffTheCalendar(_) => "the season has to fit in the years 0000 to 9999"
         WouldReplaceList(_) => "its schedule would replace the list of flocks"
+        FileIsLink(_) => "its schedule's file is a link"
         io.Error(failure) => "{failure}"
       }
 
@@ -95,6 +100,9 @@ fn plan_and_save(flock: flocks.Flock, options: Options) {
   claim if succeeds { io.save returned _ and report.log_season returned _ }
 
   file: Path = "{options.folder.path()}/{flock.name}.csv"
+
+  // This comes first, since the runtime logs untagged advice when a call tries to follow the link.
+  if file_details.metadata(file, follow: false)?.kind is some(:link) { fail FileIsLink {} }
   if io.is_same_file(file, options.list.path()) { fail WouldReplaceList {} }
   days = schedule.plan(flock, options.days)
   io.save(file, timer_file.format(days, flock.zone, flock.timer))
