@@ -80,7 +80,7 @@ fn must_outlast(daylight: sun.Span, flock: Flock) -> Bool {
   daylight.length() > 0 or flock.off_by is none
 }
 
-// Checks rule 14 of NOTES.md, given the moment at which a timer turned the day's lights off.
+// Checks rule 10 of NOTES.md, given the moment at which a timer turned the day's lights off.
 fn expect_late_just_if_warned(off: Moment, day: Day, flock: Flock) {
   off_by = flock.off_by else return
   limit = "{flock.zone.format("%F", day.start + 12h)} {minutes.to_hhmm(off_by)}"
@@ -307,7 +307,7 @@ fn replay(file: Str, days: [Day], clocks: Zone) -> List<(Moment, Moment)?> {
   switched
 }
 
-// Checks what the hens get from that timer against the sun, and rules 10 and 11 of NOTES.md.
+// Checks what the hens get from that timer against the sun, and rules 1 to 4 of NOTES.md.
 fn expect_set_timer_keeps_the_rules(flock: Flock, season: Int) {
   (clocks, target) = (flock.zone, flock.goal.target)
   days = schedule.plan(flock, season)
