@@ -187,6 +187,12 @@ test "and so are the no-break spaces that come with text from a web page" {
   expect read_flock("\u{a0},0,0,UTC,2027-09-01,16,") fails Mistake.name
 }
 
+test "a no-break space outside a cell's quotes refuses the flock" {
+  rest = ",0,0,UTC,2027-09-01,16,"
+  expect read_flock("\u{a0}\"Hill\"{rest}") fails BrokenRow { flaw: :bare_quote }
+  expect read_flock("\"Hill\"\u{a0}{rest}") fails BrokenRow { flaw: :text_after_quote }
+}
+
 // The ways in which two lists can differ and still mean the same.
 data Layout {
   has_byte_order_mark: Bool,

@@ -42,6 +42,7 @@ test "the log says who hit the weekly limit, and who had no sunrise" with scenar
   rows = Barn.madison.row("2027-09-01", "16")
     + Barn.tromso.row("2027-09-01", "16")
     + Barn.quito.row("2027-09-01", "14", current: "14")
+    + "Fjord Farm,{Barn.tromso.cells},2027-10-15,16:00,14:00\n"
   with_flocks(rows, () => {
     log = run_command("flocks.csv out").stderr
     expect lines_of("madison", log) == [
@@ -54,6 +55,12 @@ test "the log says who hit the weekly limit, and who had no sunrise" with scenar
       `warn: no sunrise: polar night from="2027-11-28" to="2028-01-14" days=48`,
       `warn: no sunrise: midnight sun from="2028-05-18" to="2028-07-25" days=69`,
       `info: planned days=365 target_reached="2027-09-17"`,
+    ]
+    expect lines_of("Fjord Farm", log) == [
+      `info: hit the weekly limit from="2027-10-15" to="2027-12-09" days=56`,
+      `warn: no sunrise: polar night from="2027-11-28" to="2028-01-14" days=48`,
+      `warn: no sunrise: midnight sun from="2028-05-18" to="2028-07-25" days=69`,
+      `info: planned days=365 target_reached="2027-12-10"`,
     ]
   })
 }
@@ -159,9 +166,33 @@ test "it warns of a cut in the lighting, and of a longitude with the wrong sign"
   })
 }
 
+test "current lighting above the target is cut on the start date, with a warning" with scenarios {
+  with_flocks(Barn.madison.row("2027-12-01", "16:00", current: "18:00"), () => {
+    run = run_command("flocks.csv out --days 7")
+    expect (run.exit_code, run.stdout) == (0, "planned 1 of 1 flock\n")
+    expect lines_of("madison", run.stderr) == [
+      "warn: the current lighting is longer than the target, and is cut on the start date",
+      `info: planned days=7 target_reached="2027-12-01"`,
+    ]
+    expect read_file("out/madison.csv")?.lines().get(1)
+      == "2027-12-01,0709,1624,9:15,16:00,2027-12-01,0347,2027-12-01,1947"
+  })
+}
+
+test "a flock whose longitude has the wrong sign is planned, with a warning" with scenarios {
+  with_flocks("Hill Barn,43.07,89.40,America/Chicago,2027-09-01,16:00,\n", () => {
+    run = run_command("flocks.csv out --days 7")
+    expect (run.exit_code, run.stdout) == (0, "planned 1 of 1 flock\n")
+    expect lines_of("Hill Barn", run.stderr)[0]
+      == "warn: the sun is highest far from noon, so check the time zone and the longitude's sign"
+  })
+}
+
 test "it warns when lights that are on all day can't avoid a repeated time" with scenarios {
   with_flocks("azores,37.74,-25.67,Atlantic/Azores,2027-10-31,24,24\n", () => {
-    expect lines_of("azores", run_command("flocks.csv out --days 2").stderr)[0]
+    run = run_command("flocks.csv out --days 2")
+    expect (run.exit_code, run.stdout) == (0, "planned 1 of 1 flock\n")
+    expect lines_of("azores", run.stderr)[0]
       == "warn: the clocks go back, and a switch is at the second of two equal times "
         + `from="2027-10-31" to="2027-10-31" days=1`
   })
@@ -245,10 +276,26 @@ test "nor does a file that can't be saved" with scenarios {
 }
 
 test "a schedule never replaces the list" with scenarios {
-  row = "flocks,0,0,UTC,2027-01-01,16,\n"
-  with_flocks(row, () => {
-    expect run_command("flocks.csv .").exit_code == 1
-    expect read_file("flocks.csv") == header + row
+  rows = "flocks,{madison},2027-09-01,16:00,\nHill Barn,{madison},2027-09-01,16:00,\n"
+  with_flocks(rows, () => {
+    run = run_command("flocks.csv . --days 7")
+    expect (run.exit_code, run.stdout) == (1, "planned 1 of 2 flocks\n")
+    expect lines_of("flocks", run.stderr)
+      == ["error: not planned: its schedule would replace the list of flocks line=2"]
+    expect read_file("flocks.csv") == header + rows
+  })
+}
+
+test "flocks whose names differ only in case get no file, and the others do" with scenarios {
+  rows = ["North", "South", "north"].map(name => "{name},{madison},2027-09-01,16:00,\n")
+  with_flocks(rows.join(""), () => {
+    run = run_command("flocks.csv out --days 7")
+    expect (run.exit_code, run.stdout) == (1, "planned 1 of 3 flocks\n")
+    refused = "error: not planned: another flock has the same name"
+    expect lines_of("North", run.stderr) == ["{refused} line=2"]
+    expect lines_of("north", run.stderr) == ["{refused} line=4"]
+    expect read_file(each("out/North.csv", "out/north.csv")) is none
+    expect count_days("out/South.csv") == 7
   })
 }
 
@@ -260,8 +307,13 @@ test "a run that can't start says why, and exits with 2" with scenarios {
   with_flocks("", () => {
     write_file("empty.csv", "")
     write_file("broken.csv", "\"" + header)
+    write_file(
+      "short.csv",
+      "{header.replace(",current", "")}Hill Barn,{madison},2027-09-01,16:00\n",
+    )
     expect run_command("missing.csv out") == refusal("\"missing.csv\": no such file or folder")
     expect run_command("empty.csv out") == refusal("the first line has no column called flock")
+    expect run_command("short.csv out") == refusal("the first line has no column called current")
     expect run_command("broken.csv out") == refusal("a quote isn't closed, on line 1")
     expect run_command("flocks.csv out --days 0")
       == refusal("--days: must be at least 1 (see --help)")

@@ -66,6 +66,18 @@ test "just short of the midnight sun, the weekly limit shortens a day after mids
     == ["23:36", "23:35", "23:32", "23:34", "23:36", "23:36"]
 }
 
+test "the midsummer dip can come back every week until the day reaches the target" {
+  flock = flocks.read_rows("{samples.header}a,-65.25,0,UTC,2027-09-01,24:00,")[0].flock()
+  days = plan(flock, 365)
+  var dips = List<Text>()
+  for i in 1..days.size {
+    if days[i].lit() < days[i - 1].lit() { dips.push("{days[i].date(flock.zone)}") }
+  }
+
+  expect dips.join(" ")
+    == "2027-12-22 2027-12-29 2028-01-05 2028-01-12 2028-01-19 2028-01-26 2028-02-02"
+}
+
 fn expect_shrinks_only_beside_midnight_sun(flock: Flock) {
   days = plan(flock, 400)
   for i in 1..days.size {
