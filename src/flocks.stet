@@ -4,8 +4,8 @@ import time
 import tzdata
 import unicode
 import zone { Zone }
+import ./goal { Goal }
 import ./minutes
-import ./ramp { Goal }
 import ./sheet
 import ./sun { Latitude, Longitude, Place }
 

@@ -4,9 +4,9 @@ import server/scenarios {
   CommandResult, check_concurrent, main_host, read_file, run_command, write_file,
 }
 import time
+import ./goal { Goal }
 import ./keeper { Bedtime }
 import ./minutes
-import ./ramp
 import ./samples { AnyFlock, Barn, Change, ChangingBarn, header, with_cell }
 
 // Runs a test's commands on a machine whose flocks.csv has these rows.
@@ -816,7 +816,7 @@ test "a timer that knows only the time of day, set as README.md says, gives each
   bedtime: Bedtime,
 ) with scenarios {
   // The lights are seldom on as the clocks change, unless the day is long.
-  long = ramp.Goal {
+  long = Goal {
     target: 1440 - any_flock.goal.target / 6,
     current: 1440 - any_flock.goal.current / 6,
   }

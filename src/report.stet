@@ -1,7 +1,7 @@
 // Tells the office about a flock's row and season. The caller tags these lines with the flock.
 import logging
 import ./flocks { Flock }
-import ./ramp { week }
+import ./goal { week }
 import ./schedule { Day }
 import ./sun
 import ./timer_file { Hold }

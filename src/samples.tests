@@ -2,8 +2,8 @@
 import time
 import tzdata
 import ./flocks { Flock }
+import ./goal { Goal }
 import ./minutes
-import ./ramp
 
 pub const header = "flock,latitude,longitude,time_zone,start,target,current\n"
 
@@ -64,7 +64,7 @@ pub fn ChangingBarn.clock_change(self, change: Change) -> Moment {
 }
 
 // Any flock that can be planned, even one whose time zone is wrong for its longitude.
-pub data AnyFlock { north: Tenths, east: Tenths, zone: u16, start: DayUntil2150, goal: ramp.Goal }
+pub data AnyFlock { north: Tenths, east: Tenths, zone: u16, start: DayUntil2150, goal: Goal }
 
 type Tenths = Int where -900 <= it <= 900
 type DayUntil2150 = Int where 0 <= it <= 65_744

@@ -1,10 +1,11 @@
 // Plans one flock's season: when the lights come on and go off on each day.
 import time
 import zone { LocalTime, Zone }
+import ./daily
 import ./deadline
 import ./flocks { Flock, OffBy, Timer }
+import ./goal { week }
 import ./minutes { Length, per_day }
-import ./ramp { week }
 import ./sun { Point, Span }
 import ./weekly
 
@@ -271,7 +272,7 @@ fn daily_season(flock: Flock, days: SeasonDays) -> List<Day> {
 
   first = first_day(flock)
   daylight = List.filled_by(week + days, i => flock.place.daylight(first - week + i))
-  lit = ramp.lit_lengths(daylight.map(span => span.length()), flock.goal)
+  lit = daily.lit_lengths(daylight.map(span => span.length()), flock.goal)
   prove every i in 0..week { lit[i] == lit_before_start(flock, i - 7) }
 
   List.filled_by(days, i => Day {

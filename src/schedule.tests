@@ -1,3 +1,4 @@
+import ./goal { Goal }
 import ./samples { AnyFlock, Barn, ChangingBarn, on_weekly_timer, with_off_by }
 
 test "the season begins on the start date, on either side of the date line" {
@@ -40,7 +41,7 @@ fn expect_no_day_shrinks(flock: Flock) {
 test "the day never shrinks below the target, and in the end reaches it" (
   barn: Barn,
   days_later: u16,
-  goal: ramp.Goal,
+  goal: Goal,
 ) {
   flock = barn.flock("2000-01-01", "16")
   start = flock.start.plus_days(days_later) else panic("that's before the year 2200")
@@ -257,7 +258,7 @@ test "and where off_by has the lights come on, or go off, around a repeated hour
   flock = Flock { ..flocks.read_rows(samples.header + row)[0].flock(), timer: each(Timer.all) }
   for length in 10 * 60..=24 * 60 by 35 {
     for off_by in 12 * 60..24 * 60 by 25 {
-      goal = ramp.Goal { target: length, current: length }
+      goal = Goal { target: length, current: length }
       expect_plan_matches_model(Flock { ..flock, goal, off_by }, 4)
     }
   }

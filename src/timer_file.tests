@@ -1,5 +1,5 @@
 import ./flocks { Flock }
-import ./ramp
+import ./goal { Goal }
 import ./samples { AnyFlock, Barn, on_weekly_timer, with_off_by }
 import ./sun
 
@@ -219,7 +219,7 @@ test "a timer gets each day's off before the next day's on, wherever solar midni
   for longitude in -180..=180 {
     for length in 22 * 60..=24 * 60 by 10 {
       place = sun.Place { latitude, longitude: F64(longitude) }
-      goal = ramp.Goal { target: length, current: length }
+      goal = Goal { target: length, current: length }
       expect_switches_in_order(Flock { ..flock, place, goal }, 4)
     }
   }
@@ -457,7 +457,7 @@ test "the polar night has no sunset to stop the lights, even before solar noon, 
   flock = listed_flock("utqiagvik,71.29,-156.79,America/Anchorage,2027-12-15,8,8")
   expect switch_times(with_off_by(flock, "12:30"), 2) == ["0430-1230", "0430-1230"]
   expect weekly_times(flock, "12:30", 14) == ["0430-1230"]
-  expect weekly_times(Flock { ..flock, goal: ramp.Goal { target: 0 } }, "12:30", 14) == ["-"]
+  expect weekly_times(Flock { ..flock, goal: Goal { target: 0 } }, "12:30", 14) == ["-"]
 }
 
 test "nor do they go back to noon to get out of a repeated hour" {

@@ -1,7 +1,7 @@
 // Chooses the settings of a timer that's set by hand, so that each lasts as much of a week as it
 // can.
+import ./goal { Goal, week, weekly_limit }
 import ./minutes { Length }
-import ./ramp { Goal, week, weekly_limit }
 import ./sun { Span }
 
 // How long a day is lit, and when its lights are on. They're none if they stay off. They're also

@@ -1,11 +1,6 @@
-// Decides how long each day is lit.
+// Decides how long each day is lit on a timer that takes new times every day.
+import ./goal { Goal, week, weekly_limit }
 import ./minutes { Length }
-
-pub const week = 7
-pub const weekly_limit = 15  // In minutes.
-
-// `current` is how long the lights made the day before the start date, or 0 if there were none.
-pub data Goal { target: Length, current: Length = 0 }
 
 // Returns the lit length of each day. The weekly limit looks back seven days, so both lists begin
 // with the week before the start date, which the planner can't change.
