@@ -4,8 +4,8 @@
 import csv
 import time
 import zone { Zone }
+import ./day { Day }
 import ./minutes { MinuteOfDay, per_day }
-import ./schedule { Day }
 import ./sun
 import ./timer_file
 

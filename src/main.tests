@@ -95,7 +95,8 @@ fn season_lines(flock: flocks.Flock, file: Str) -> List<Text> {
   limited = saved.map(day => not day.reaches(flock.goal.target))
   dark = saved.map(day => day.sunrise == "" and day.natural == "0:00")
   bright = saved.map(day => day.sunrise == "" and day.natural != "0:00")
-  repeated = schedule.plan(flock, saved.size).map(day => day.switches_at_repeated_time(flock.zone))
+  repeated =
+    schedule.plan(flock, saved.size).map(day => schedule.switches_at_repeated_time(day, flock.zone))
   reached = limited.find(false).map(i => "\"{saved[i].date}\"") else "never"
   repeat_warning = "warn: the clocks go back, and a switch is at the second of two equal times"
   stretch_lines("info: hit the weekly limit", saved, limited)

@@ -1,8 +1,9 @@
 // Tells the office about a flock's row and season. The caller tags these lines with the flock.
 import logging
+import ./day { Day }
 import ./flocks { Flock }
 import ./goal { week }
-import ./schedule { Day }
+import ./schedule { goes_off_late, switches_at_repeated_time }
 import ./sun
 import ./timer_file { Hold }
 
@@ -21,8 +22,8 @@ fn Event.happens_on(self, day: Day, flock: Flock) -> Bool {
     :weekly_limit => day.lit() < flock.goal.target
     :polar_night => day.sunrise() is none and day.natural() == 0
     :midnight_sun => day.sunrise() is none and day.natural() > 0
-    :repeated_time => day.switches_at_repeated_time(flock.zone)
-    :late_lights => flock.off_by is some(off_by) and day.goes_off_late(off_by, flock.zone)
+    :repeated_time => switches_at_repeated_time(day, flock.zone)
+    :late_lights => flock.off_by is some(off_by) and goes_off_late(day, off_by, flock.zone)
   }
 }
 

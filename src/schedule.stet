@@ -2,6 +2,7 @@
 import time
 import zone { LocalTime, Zone }
 import ./daily
+import ./day { Day, is_same_but_earlier }
 import ./deadline
 import ./flocks { Flock, OffBy, Timer }
 import ./goal { week }
@@ -10,65 +11,6 @@ import ./sun { Point, Span }
 import ./weekly
 
 pub type SeasonDays = Int where it >= 1, "must be at least 1"
-
-// How many minutes later the lights are moved, to keep a switch out of a repeated hour.
-type Slide = Int where -per_day <= it <= per_day
-
-// One solar day. The lights are on for a single span, so they leave no gap.
-pub type Day {
-  pub readonly start: Moment,
-  pub readonly daylight: Span,
-  lights: Span,
-  slide: Slide = 0,
-  // A weekly timer may leave the lights off. Then `lights` is just the daylight.
-  pub readonly are_lights_off: Bool = false,
-}
-  claim if @are_lights_off { @lights == @daylight }
-  // The lights come on no later than sunrise, and go off no earlier than sunset, if there's any
-  // sun.
-  claim @lights.from + @slide <= @daylight.from
-  claim @daylight.to <= @lights.to + @slide or @daylight.length() == 0 and @lights.to < @daylight.to
-  // They're off by the day's end, so the next day's lights can come on as soon as it begins.
-  claim @lights.to + @slide <= per_day
-  // It begins on a whole minute, since a timer has no seconds.
-  claim @start.micros() % 60_000_000 == 0
-
-pub fn Day.natural(self) -> Length { @daylight.length() }
-pub fn Day.lit(self) -> Length { @lights.length() }
-pub fn Day.moment_at(self, point: Point) -> Moment { @start + 1m * point }
-pub fn Day.lights_on(self) -> Moment { @moment_at(@lights.from) + 1m * @slide }
-pub fn Day.lights_off(self) -> Moment { @moment_at(@lights.to) + 1m * @slide }
-
-// A timer could take the same time for on and off to mean all day, so a dark day has neither.
-pub fn Day.has_switches(self) -> Bool { not @are_lights_off and @lit() > 0 }
-
-// However the lights slide, they're on for the day's lit length.
-pub proof fn lights_last_the_lit_length(day: Day) {
-  require time.min_millis <= day.start.ms() <= time.max_millis  // The years 0 to 9999.
-
-  claim day.lights_off() - day.lights_on() == 1m * day.lit()
-}
-
-pub fn Day.clock_at(self, point: Point, clocks: Zone) -> LocalTime {
-  clocks.to_local(@moment_at(point))
-}
-
-pub fn Day.date(self, clocks: Zone) -> time.Date { @clock_at(sun.noon, clocks).date }
-
-// Returns none if the sun stays down, or is already up as the day begins.
-pub fn Day.sunrise(self) -> Point? {
-  if @natural() == 0 or @daylight.from == 0 { none } else { @daylight.from }
-}
-
-// Returns none if the sun stays down, or is still up as the day ends.
-pub fn Day.sunset(self) -> Point? {
-  if @natural() == 0 or @daylight.to == per_day { none } else { @daylight.to }
-}
-
-// Going off before this would cut into the daylight, of which the polar night has none.
-fn Day.earliest_off(self) -> Point {
-  if @natural() == 0 { 0 } else { @daylight.to }
-}
 
 // The season doesn't fit in the years 0 to 9999, which are all that a date can have.
 pub data OffTheCalendar {}
@@ -225,13 +167,13 @@ pub proof fn off_by_changes_no_length(flock: Flock, days: SeasonDays) {
 
 // The day is in time, or would be late where it was, or has no way out that's in time.
 spec fn is_not_needlessly_late(day: Day, earliest: Moment, off_by: OffBy, clocks: Zone) -> Bool {
-  not day.goes_off_late(off_by, clocks)
-    or day.slid_by(0) is some(unslid) and unslid.goes_off_late(off_by, clocks)
+  not goes_off_late(day, off_by, clocks)
+    or day.slid_by(0) is some(unslid) and goes_off_late(unslid, off_by, clocks)
     or every slide in 1 - per_day..per_day {
       if day.slid_by(slide) is some(other) {
         other.lights_on() < earliest
-          or other.switches_at_repeated_time(clocks)
-          or other.goes_off_late(off_by, clocks)
+          or switches_at_repeated_time(other, clocks)
+          or goes_off_late(other, off_by, clocks)
       }
     }
 }
@@ -275,10 +217,9 @@ fn daily_season(flock: Flock, days: SeasonDays) -> List<Day> {
   lit = daily.lit_lengths(daylight.map(span => span.length()), flock.goal)
   prove every i in 0..week { lit[i] == lit_before_start(flock, i - 7) }
 
-  List.filled_by(days, i => Day {
-    start: flock.place.start_of_day(first + i),
-    daylight: daylight[week + i],
-    lights: sun.lights_around(daylight[week + i], lit[week + i]),
+  List.filled_by(days, i => {
+    lights = sun.lights_around(daylight[week + i], lit[week + i])
+    Day(flock.place.start_of_day(first + i), daylight[week + i], lights)
   })
 }
 
@@ -299,11 +240,8 @@ fn weekly_season(flock: Flock, days: SeasonDays) -> List<Day> {
 
   // The claims of `plan` about the first week compare it with these days.
   prove every i in 0..week { lighting[i].length == lit_before_start(flock, i - 7) }
-  season = List.filled_by(whole_weeks, i => Day {
-    start: flock.place.start_of_day(first + i),
-    daylight: daylight[week + i],
-    lights: lighting[week + i].lights else daylight[week + i],
-    are_lights_off: lighting[week + i].lights is none,
+  season = List.filled_by(whole_weeks, i => {
+    Day(flock.place.start_of_day(first + i), daylight[week + i], lighting[week + i].lights)
   })
 
   prove every i in 0..whole_weeks { season[i].lit() == lighting[week + i].length }
@@ -331,14 +269,15 @@ fn first_day(flock: Flock) -> Int {
 }
 
 // This goes by the times that the timer is given, so it's right even for an early switch.
-pub fn Day.goes_off_late(self, off_by: OffBy, clocks: Zone) -> Bool {
-  @has_switches() and deadline.is_missed_by(clocks.to_local(@lights_off()), @date(clocks), off_by)
+pub fn goes_off_late(day: Day, off_by: OffBy, clocks: Zone) -> Bool {
+  day.has_switches()
+    and deadline.is_missed_by(clocks.to_local(day.lights_off()), day.date(clocks), off_by)
 }
 
 // Returns when the lights should be off, in minutes since the day began, which may be after its
 // end. It's rounded up since a time is written without its seconds.
-fn Day.deadline(self, off_by: OffBy, clocks: Zone) -> Int {
-  (deadline.on_date(@date(clocks), off_by, clocks) - @start).seconds().ceil_div(60)
+fn deadline_of(day: Day, off_by: OffBy, clocks: Zone) -> Int {
+  (deadline.on_date(day.date(clocks), off_by, clocks) - day.start).seconds().ceil_div(60)
 }
 
 // Moves the lights for the flock's off_by, if it has one, and only then cuts the season to `days`.
@@ -352,7 +291,7 @@ fn move_and_cut(take season: List<Day>, flock: Flock, days: SeasonDays) -> List<
   }
 
   if flock.off_by is some(off_by) {
-    deadlines = season.map(day => day.deadline(off_by, flock.zone))
+    deadlines = season.map(day => deadline_of(day, off_by, flock.zone))
     season = move_to_deadlines(season, deadlines, flock.timer)
   }
 
@@ -471,15 +410,6 @@ spec fn shares_times(i: Int, season: [Day], deadlines: [Int], timer: Timer) -> B
     and deadlines[i] == deadlines[i - 1]
 }
 
-spec fn is_same_but_earlier(moved: Day, day: Day) -> Bool {
-  moved.start == day.start
-    and moved.daylight == day.daylight
-    and moved.are_lights_off == day.are_lights_off
-    and moved.slide == day.slide
-    and moved.lit() == day.lit()
-    and moved.lights.to <= day.lights.to
-}
-
 // Days in a row of one week that have the same lights are one setting, since a setting covers all
 // the days that it can. Their deadlines differ only if the clocks change.
 fn moves_with_day_before(i: Int, season: [Day], deadlines: [Int], timer: Timer) -> Bool {
@@ -490,29 +420,10 @@ fn moves_with_day_before(i: Int, season: [Day], deadlines: [Int], timer: Timer) 
     and deadlines[i] == deadlines[i - 1]
 }
 
-// Moves the lights earlier until they go off at `wanted`, or come on as the day begins.
-fn Day.moved_earlier(self, wanted: Int) -> Day {
-  proved require wanted >= @earliest_off(), @slide == 0
-
-  claim is_same_but_earlier(result, self)
-  claim result.lights.to
-    == if @has_switches() { min(@lights.to, max(wanted, @lit())) } else { @lights.to }
-
-  off = max(wanted, @lit())
-  if off >= @lights.to or not @has_switches() { return self }
-  Day { ..self, lights: Span { from: off - @lit(), to: off } }
-}
-
-// The lights come on by the old time and go off by the new.
-pub fn Day.is_lit_as_clocks_change(self, clocks: Zone) -> Bool {
-  @has_switches()
-    and clocks.offset_at(@lights_on()).seconds != clocks.offset_at(@lights_off()).seconds
-}
-
 // When the clocks go back, an hour's times come twice, and a timer acts on the first. So HHMM can't
 // name a moment in the second pass: the lights would switch an hour early.
-pub fn Day.switches_at_repeated_time(self, clocks: Zone) -> Bool {
-  @has_switches() and (is_repeat(@lights_on(), clocks) or is_repeat(@lights_off(), clocks))
+pub fn switches_at_repeated_time(day: Day, clocks: Zone) -> Bool {
+  day.has_switches() and (is_repeat(day.lights_on(), clocks) or is_repeat(day.lights_off(), clocks))
 }
 
 // Returns whether the clocks have already shown the time that they show at this moment.
@@ -538,7 +449,7 @@ fn avoid_repeated_times(season: [Day], off_by: OffBy?, clocks: Zone) -> List<Day
   var slid = List<Day>()
   for day in season {
     earliest = slid.last()?.lights_off() else day.start
-    slid.push(day.avoiding_repeated_times(earliest, off_by, clocks))
+    slid.push(avoiding_repeated_times(day, earliest, off_by, clocks))
   }
 
   slid
@@ -554,60 +465,48 @@ spec fn is_same_but_for_slide(a: Day, b: Day) -> Bool {
 // Slides the lights as little as it can to keep both switches out of that second pass, and to keep
 // a day that's in time from being late. If they have no room to slide, they stay where they are,
 // and the log warns of it.
-fn Day.avoiding_repeated_times(self, earliest: Moment, off_by: OffBy?, clocks: Zone) -> Day {
-  proved require @slide == 0
+fn avoiding_repeated_times(day: Day, earliest: Moment, off_by: OffBy?, clocks: Zone) -> Day {
+  proved require day.slide == 0
 
-  claim is_same_but_for_slide(result, self)
-  claim if @lights_on() >= earliest { result.lights_on() >= earliest }
+  claim is_same_but_for_slide(result, day)
+  claim if day.lights_on() >= earliest { result.lights_on() >= earliest }
   claim if off_by is some(due) { is_not_needlessly_late(result, earliest, due, clocks) }
 
-  if not @switches_at_repeated_time(clocks) { return self }
+  if not switches_at_repeated_time(day, clocks) { return day }
   if off_by is some(due)
-      and not @goes_off_late(due, clocks)
-      and @nearest_way_out(earliest, due, clocks) is some(in_time) {
+      and not goes_off_late(day, due, clocks)
+      and nearest_way_out(day, earliest, due, clocks) is some(in_time) {
     return in_time
   }
 
-  @nearest_way_out(earliest, none, clocks) else self
+  nearest_way_out(day, earliest, none, clocks) else day
 }
 
 // Returns the lights after the smallest slide that gets them out of the second pass, and has them
 // off by `off_by` if there's one. The later slide wins a tie.
-fn Day.nearest_way_out(self, earliest: Moment, off_by: OffBy?, clocks: Zone) -> Day? {
-  claim if result is some(day) {
-    is_same_but_for_slide(day, self) and day.is_way_out(earliest, off_by, clocks)
+fn nearest_way_out(day: Day, earliest: Moment, off_by: OffBy?, clocks: Zone) -> Day? {
+  claim if result is some(slid) {
+    is_same_but_for_slide(slid, day) and is_way_out(slid, earliest, off_by, clocks)
   } else {
     every slide in 1 - per_day..per_day {
-      if slide != 0 and @slid_by(slide) is some(day) {
-        not day.is_way_out(earliest, off_by, clocks)
+      if slide != 0 and day.slid_by(slide) is some(slid) {
+        not is_way_out(slid, earliest, off_by, clocks)
       }
     }
   }
 
   for distance in 1..per_day {
     for slide in [distance, -distance] {
-      day = @slid_by(slide) else continue
-      if day.is_way_out(earliest, off_by, clocks) { return day }
+      slid = day.slid_by(slide) else continue
+      if is_way_out(slid, earliest, off_by, clocks) { return slid }
     }
   }
 
   none
 }
 
-fn Day.is_way_out(self, earliest: Moment, off_by: OffBy?, clocks: Zone) -> Bool {
-  @lights_on() >= earliest
-    and not @switches_at_repeated_time(clocks)
-    and not (off_by is some(due) and @goes_off_late(due, clocks))
-}
-
-// Returns none if the lights would run past the solar day, or no longer cover the daylight. In the
-// polar night noon stands for that, unless off_by has already moved them before it.
-fn Day.slid_by(self, slide: Slide) -> Day? {
-  (from, to) = (@lights.from + slide, @lights.to + slide)
-  earliest_off = if @lights.to < @daylight.to { @earliest_off() } else { @daylight.to }
-  if from <= @daylight.from and earliest_off <= to <= per_day {
-    Day { ..self, slide }
-  } else {
-    none
-  }
+fn is_way_out(day: Day, earliest: Moment, off_by: OffBy?, clocks: Zone) -> Bool {
+  day.lights_on() >= earliest
+    and not switches_at_repeated_time(day, clocks)
+    and not (off_by is some(due) and goes_off_late(day, due, clocks))
 }

@@ -1,3 +1,4 @@
+import ./day { with_lights, with_slide }
 import ./goal { Goal }
 import ./samples { AnyFlock, Barn, ChangingBarn, on_weekly_timer, with_off_by }
 
@@ -130,8 +131,8 @@ test "a weekly timer's switch is moved out of a repeated hour for that day alone
 test "lights that stay off have no switch in a repeated hour, even if the sun rises in it" {
   row = "troll,-72.01,2.53,Antarctica/Troll,2027-10-31,16,"
   flock = flocks.read_rows(samples.header + row)[0].flock()
-  expect plan(flock, 1)[0].switches_at_repeated_time(flock.zone)
-  expect not plan(on_weekly_timer(flock), 1)[0].switches_at_repeated_time(flock.zone)
+  expect switches_at_repeated_time(plan(flock, 1)[0], flock.zone)
+  expect not switches_at_repeated_time(plan(on_weekly_timer(flock), 1)[0], flock.zone)
 }
 
 // A rule that only kept the day from shrinking could leave it short of the target for good.
@@ -162,7 +163,7 @@ fn model_move(days: [Day], last_minute: Int) -> List<Day> {
     lights = Span { from: lights.from - 1, to: lights.to - 1 }
   }
 
-  days.map(day => if day.has_switches() { Day { ..day, lights } } else { day })
+  days.map(day => if day.has_switches() { with_lights(day, lights) } else { day })
 }
 
 // Whether the clocks showed this moment's time before they last went back.
@@ -190,7 +191,7 @@ fn model_way_out(day: Day, earliest: Moment, off_by: Int, clocks: Zone) -> Day {
       continue
     }
 
-    moved = Day { ..day, slide }
+    moved = with_slide(day, slide)
     if moved.lights_on() >= earliest and not model_has_repeat(moved, clocks) { allowed.push(moved) }
   }
 
@@ -201,7 +202,7 @@ fn model_way_out(day: Day, earliest: Moment, off_by: Int, clocks: Zone) -> Day {
 
 fn expect_plan_matches_model(flock: Flock, season: Int) {
   off_by = flock.off_by else panic("the flock has a time")
-  unmoved = plan(Flock { ..flock, off_by: none }, season + 7).map(day => Day { ..day, slide: 0 })
+  unmoved = plan(Flock { ..flock, off_by: none }, season + 7).map(day => with_slide(day, 0))
   var moved = List<Day>()
   for days in unmoved.chunks(if flock.timer is :weekly { 7 } else { 1 }) {
     for setting in days.chunks_by(day => (day.are_lights_off, day.lights)) {
@@ -267,7 +268,7 @@ test "and where off_by has the lights come on, or go off, around a repeated hour
 test "a season with off_by can begin and end with the calendar" {
   flock = Barn.kiritimati.flock(each("0000-01-02", "9999-12-28"), "16", current: "16")
   timed = with_off_by(Flock { ..flock, timer: each(Timer.all) }, "19:00")
-  expect plan(timed, 3).all(day => not day.goes_off_late(19 * 60, flock.zone))
+  expect plan(timed, 3).all(day => not goes_off_late(day, 19 * 60, flock.zone))
 }
 
 test "off_by changes no day's length, and --days changes no day" (

@@ -2,9 +2,10 @@
 import csv
 import time
 import zone { Zone }
+import ./day { Day }
 import ./flocks { OffBy, Timer }
 import ./minutes { per_hour }
-import ./schedule { Day }
+import ./schedule { goes_off_late, switches_at_repeated_time }
 
 // The switches have their own dates, because either can fall on the other side of midnight.
 data Row {
@@ -117,13 +118,13 @@ fn row_for(day: Day, clocks: Zone) -> Row {
   }
 
   // Nothing trips the timer before those moments, except on a day that the log warns of.
-  claim if not day.switches_at_repeated_time(clocks) and can_be_written(day.lights_on(), clocks) {
+  claim if not switches_at_repeated_time(day, clocks) and can_be_written(day.lights_on(), clocks) {
     every t: Moment {
       if trips_timer(result.on_date, result.on, t, clocks) { t >= day.lights_on() }
     }
   }
 
-  claim if not day.switches_at_repeated_time(clocks) and can_be_written(day.lights_off(), clocks) {
+  claim if not switches_at_repeated_time(day, clocks) and can_be_written(day.lights_off(), clocks) {
     every t: Moment {
       if trips_timer(result.off_date, result.off, t, clocks) { t >= day.lights_off() }
     }
@@ -148,7 +149,7 @@ fn row_for(day: Day, clocks: Zone) -> Row {
 // A day counts as late just if its row has an "off" that's after off_by on the row's date.
 pub proof fn late_days_have_late_rows(day: Day, off_by: OffBy, clocks: Zone) {
   claim if row_for(day, clocks) returns row {
-    day.goes_off_late(off_by, clocks) == is_late(row, off_by)
+    goes_off_late(day, off_by, clocks) == is_late(row, off_by)
   }
 }
 

@@ -84,7 +84,7 @@ fn must_outlast(daylight: sun.Span, flock: Flock) -> Bool {
 fn expect_late_just_if_warned(off: Moment, day: Day, flock: Flock) {
   off_by = flock.off_by else return
   limit = "{flock.zone.format("%F", day.start + 12h)} {minutes.to_hhmm(off_by)}"
-  expect (flock.zone.format("%F %H%M", off) > limit) == day.goes_off_late(off_by, flock.zone)
+  expect (flock.zone.format("%F %H%M", off) > limit) == goes_off_late(day, off_by, flock.zone)
 }
 
 // Compares every cell of a season's file with the plan, and with the sun on the row's own date.
@@ -114,7 +114,7 @@ fn expect_file_follows(days: [Day], flock: Flock) {
     planned = (start_of_minute(day.lights_on(), clocks), start_of_minute(day.lights_off(), clocks))
 
     // The timer is wrong on just the days that the log warns of.
-    expect (switched != planned) == day.switches_at_repeated_time(clocks)
+    expect (switched != planned) == switches_at_repeated_time(day, clocks)
     expect switched.0 <= rises
     if switched == planned and must_outlast(daylight, flock) {
       expect switched.1 >= start_of_minute(sets, clocks)
@@ -165,7 +165,7 @@ test "a timer that follows the file switches at the planned moments" (
   length = minutes.format_length(target)
   flock = barn.flock("2027-01-01", length, current: length)
   days = schedule.plan(flock, 365)
-  expect not days.any(day => day.switches_at_repeated_time(flock.zone))
+  expect not days.any(day => switches_at_repeated_time(day, flock.zone))
   expect_file_follows(days, flock)
   expect_written_lights_cover_written_daylight(format(days, flock.zone, :daily), flock.zone)
 }
@@ -324,13 +324,13 @@ fn expect_set_timer_keeps_the_rules(flock: Flock, season: Int) {
       expect on <= planned.0 and off <= planned.1
 
       // An early switch is the one exception, and happens on just the days that the log warns of.
-      expect ((on, off) != planned) == day.switches_at_repeated_time(clocks)
+      expect ((on, off) != planned) == switches_at_repeated_time(day, clocks)
       expect day.lights_on() <= day.start + 1m * daylight.from
       if must_outlast(daylight, flock) { expect day.lights_off() >= day.start + 1m * daylight.to }
       expect_late_just_if_warned(off, day, flock)
       length = (day.lights_off() - day.lights_on()).seconds() / 60
     } else {
-      expect not day.switches_at_repeated_time(clocks)
+      expect not switches_at_repeated_time(day, clocks)
     }
 
     expect length == day.lit()
