@@ -3,7 +3,8 @@ import logging
 import ./day { Day }
 import ./flocks { Flock }
 import ./goal { week }
-import ./schedule { goes_off_late, switches_at_repeated_time }
+import ./off_by { goes_off_late }
+import ./schedule { switches_at_repeated_time }
 import ./sun
 import ./timer_file { Hold }
 

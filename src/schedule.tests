@@ -1,4 +1,5 @@
 import ./day { with_lights, with_slide }
+import ./flocks { Timer }
 import ./goal { Goal }
 import ./samples { AnyFlock, Barn, ChangingBarn, on_weekly_timer, with_off_by }
 

@@ -5,7 +5,8 @@ import zone { Zone }
 import ./day { Day }
 import ./flocks { OffBy, Timer }
 import ./minutes { per_hour }
-import ./schedule { goes_off_late, switches_at_repeated_time }
+import ./off_by { goes_off_late }
+import ./schedule { switches_at_repeated_time }
 
 // The switches have their own dates, because either can fall on the other side of midnight.
 data Row {

@@ -4,7 +4,7 @@ import tzdata
 fn half_past_eleven(zone_name: Str, date_text: Str) -> Text {
   clocks = tzdata.load(zone_name) else panic("that's a zone")
   date = time.Date.parse(date_text) else panic("that's a date")
-  clocks.format("%F %R %z", on_date(date, 23 * 60 + 30, clocks))
+  clocks.format("%F %R %z", deadline_on(date, 23 * 60 + 30, clocks))
 }
 
 test "the deadline follows the clocks" {
