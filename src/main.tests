@@ -7,6 +7,7 @@ import time
 import ./goal { Goal }
 import ./keeper { Bedtime }
 import ./minutes
+import ./repeated_hour { switches_at_repeated_time }
 import ./samples { AnyFlock, Barn, Change, ChangingBarn, header, with_cell }
 
 // Runs a test's commands on a machine whose flocks.csv has these rows.
@@ -95,8 +96,7 @@ fn season_lines(flock: flocks.Flock, file: Str) -> List<Text> {
   limited = saved.map(day => not day.reaches(flock.goal.target))
   dark = saved.map(day => day.sunrise == "" and day.natural == "0:00")
   bright = saved.map(day => day.sunrise == "" and day.natural != "0:00")
-  repeated =
-    schedule.plan(flock, saved.size).map(day => schedule.switches_at_repeated_time(day, flock.zone))
+  repeated = schedule.plan(flock, saved.size).map(day => switches_at_repeated_time(day, flock.zone))
   reached = limited.find(false).map(i => "\"{saved[i].date}\"") else "never"
   repeat_warning = "warn: the clocks go back, and a switch is at the second of two equal times"
   stretch_lines("info: hit the weekly limit", saved, limited)

@@ -4,7 +4,7 @@ import ./day { Day }
 import ./flocks { Flock }
 import ./goal { week }
 import ./off_by { goes_off_late }
-import ./schedule { switches_at_repeated_time }
+import ./repeated_hour { switches_at_repeated_time }
 import ./sun
 import ./timer_file { Hold }
 

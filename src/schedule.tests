@@ -1,7 +1,12 @@
+import zone { Zone }
 import ./day { with_lights, with_slide }
-import ./flocks { Timer }
+import ./flocks { OffBy, Timer }
 import ./goal { Goal }
+import ./minutes
+import ./off_by { goes_off_late }
+import ./repeated_hour { switches_at_repeated_time }
 import ./samples { AnyFlock, Barn, ChangingBarn, on_weekly_timer, with_off_by }
+import ./sun { Span }
 
 test "the season begins on the start date, on either side of the date line" {
   flock = each(Barn.madison, Barn.otago, Barn.kiritimati, Barn.kashgar).flock("2027-09-01", "16")

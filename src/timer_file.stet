@@ -6,7 +6,7 @@ import ./day { Day }
 import ./flocks { OffBy, Timer }
 import ./minutes { per_hour }
 import ./off_by { goes_off_late }
-import ./schedule { switches_at_repeated_time }
+import ./repeated_hour { switches_at_repeated_time }
 
 // The switches have their own dates, because either can fall on the other side of midnight.
 data Row {

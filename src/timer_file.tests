@@ -1,6 +1,7 @@
 import ./flocks { Flock }
 import ./goal { Goal }
 import ./samples { AnyFlock, Barn, on_weekly_timer, with_off_by }
+import ./schedule
 import ./sun
 
 fn file_for(flock: Flock, days: Int) -> Text {
