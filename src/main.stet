@@ -10,6 +10,7 @@ import system
 import ./flocks
 import ./report
 import ./schedule
+import ./season
 import ./timer_file
 
 // Plans the coop lights for each flock in a list, and saves its timer schedule as FOLDER/NAME.csv.
@@ -17,8 +18,8 @@ data Options {
   // a CSV file with the columns flock, latitude, longitude, time_zone, start, target and current,
   // and optionally timer and off_by
   list: cli.File,
-  folder: cli.File,                 // where the schedules go
-  days: schedule.SeasonDays = 365,  // the length of the season, from each flock's start date
+  folder: cli.File,               // where the schedules go
+  days: season.SeasonDays = 365,  // the length of the season, from each flock's start date
 }
 
 Options is cli.Cli { list as "FLOCKS", folder as "FOLDER", days as "--days N" }

@@ -1,15 +1,13 @@
 // Plans one flock's season: when the lights come on and go off on each day.
 import time
-import ./daily
 import ./day { Day }
 import ./flocks { Flock }
-import ./goal { week }
 import ./off_by { move_for_off_by }
 import ./repeated_hour { avoid_repeated_times, earliest_on, is_not_needlessly_late }
+import ./season {
+  SeasonDays, daily_season, first_day, lit_before_start, lit_week_before, weekly_season,
+}
 import ./sun
-import ./weekly
-
-pub type SeasonDays = Int where it >= 1, "must be at least 1"
 
 // The season doesn't fit in the years 0 to 9999, which are all that a date can have.
 pub data OffTheCalendar {}
@@ -101,7 +99,7 @@ pub fn plan(flock: Flock, days: SeasonDays) -> List<Day> {
   claim if succeeds and flock.timer is :weekly {
     every i in 0..days {
       spec day_before = if i >= 1 { result[i - 1].lit() } else { lit_before_start(flock, -1) }
-      spec week_before = if i >= 7 { result[i - 7].lit() } else { lit_before_start(flock, i - 7) }
+      spec week_before = lit_week_before(i, result, flock)
       result[i].lit() >= min(flock.goal.target, min(day_before, week_before + 15))
     }
   }
@@ -167,86 +165,7 @@ pub proof fn off_by_changes_no_length(flock: Flock, days: SeasonDays) {
   }
 }
 
-// What `plan` needs to know of either timer's season, before any lights are moved.
-spec fn is_ready_to_move(season: [Day], flock: Flock, days: Int) -> Bool {
-  season.size >= days
-    and (every day in season { day.slide == 0 and day.daylight.to <= day.lights.to })
-    and (every i in 1..days { season[i].start - season[i - 1].start == 24h })
-    and every i in 0..days {
-      spec day = season[i]
-      spec week_before = if i >= 7 { season[i - 7].lit() } else { lit_before_start(flock, i - 7) }
-      day.daylight == flock.place.daylight(first_day(flock) + i)
-        and day.start == flock.place.start_of_day(first_day(flock) + i)
-        and (day.lit() <= min(flock.goal.target, week_before + 15) or day.lit() == day.natural())
-        and day.lit() >= min(flock.goal.current, flock.goal.target)
-    }
-}
-
-fn daily_season(flock: Flock, days: SeasonDays) -> List<Day> {
-  claim is_ready_to_move(result, flock, days)
-  claim every day in result { not day.are_lights_off }
-  claim result[0].lit() == max(result[0].natural(), min(flock.goal.current, flock.goal.target))
-  claim every i in 1..min(days, 7) {
-    spec allowed = min(result[0].lit() + 15 * i / 7, lit_before_start(flock, i - 7) + 15)
-    result[i].lit() == max(result[i].natural(), min(flock.goal.target, allowed))
-  }
-
-  claim every i in 7..days {
-    result[i].lit() >= min(flock.goal.target, result[i - 7].lit() + 15)
-  }
-
-  first = first_day(flock)
-  daylight = List.filled_by(week + days, i => flock.place.daylight(first - week + i))
-  lit = daily.lit_lengths(daylight.map(span => span.length()), flock.goal)
-  prove every i in 0..week { lit[i] == lit_before_start(flock, i - 7) }
-
-  List.filled_by(days, i => {
-    lights = sun.lights_around(daylight[week + i], lit[week + i])
-    Day(flock.place.start_of_day(first + i), daylight[week + i], lights)
-  })
-}
-
-// Returns whole weeks. The last is cut only once its lights are moved, so that the season's length
-// changes no setting.
-fn weekly_season(flock: Flock, days: SeasonDays) -> List<Day> {
-  claim is_ready_to_move(result, flock, days)
-  claim every i in 0..days {
-    spec day_before = if i >= 1 { result[i - 1].lit() } else { lit_before_start(flock, -1) }
-    spec week_before = if i >= 7 { result[i - 7].lit() } else { lit_before_start(flock, i - 7) }
-    result[i].lit() >= min(flock.goal.target, min(day_before, week_before + 15))
-  }
-
-  first = first_day(flock)
-  whole_weeks = days.round_up(week)
-  daylight = List.filled_by(week + whole_weeks, i => flock.place.daylight(first - week + i))
-  lighting = weekly.lighting(daylight, flock.goal)
-
-  // The claims of `plan` about the first week compare it with these days.
-  prove every i in 0..week { lighting[i].length == lit_before_start(flock, i - 7) }
-  season = List.filled_by(whole_weeks, i => {
-    Day(flock.place.start_of_day(first + i), daylight[week + i], lighting[week + i].lights)
-  })
-
-  prove every i in 0..whole_weeks { season[i].lit() == lighting[week + i].length }
-  season
-}
-
-// How long the flock was lit on a day before its season. Day -1 is the eve of the start date.
-spec fn lit_before_start(flock: Flock, day: Int) -> Int {
-  max(flock.place.daylight(first_day(flock) + day).length(), flock.goal.current)
-}
-
 // The lights can come on the day before a date or go off the day after, so each end needs a spare.
 fn fits_calendar(start: time.Date, days: SeasonDays) -> Bool {
   start.plus_days(-1) is not none and start.plus_days(days) is not none
-}
-
-// Returns the first solar day whose noon isn't before the start date, by the barn's clocks. That's
-// the one that's under way just short of twelve hours into the date.
-fn first_day(flock: Flock) -> Int {
-  claim if flock.place.start_of_day(result) returns start {
-    0s <= start + 12h - flock.zone.start_of_day(flock.start) < 24h
-  }
-
-  flock.place.day_at(flock.zone.start_of_day(flock.start) + (12h - 1us))
 }
