@@ -8,7 +8,15 @@ import ./weekly
 
 pub type SeasonDays = Int where it >= 1, "must be at least 1"
 
-pub fn daily_season(flock: Flock, days: SeasonDays) -> List<Day> {
+// Returns at least `days` days, since a weekly timer's season has whole weeks.
+pub fn unmoved_season(flock: Flock, days: SeasonDays) -> List<Day> {
+  match flock.timer {
+    :daily => daily_season(flock, days)
+    :weekly => weekly_season(flock, days)
+  }
+}
+
+fn daily_season(flock: Flock, days: SeasonDays) -> List<Day> {
   claim is_ready_to_move(result, flock, days)
   claim every day in result { not day.are_lights_off }
   claim result[0].lit() == max(result[0].natural(), min(flock.goal.current, flock.goal.target))
@@ -36,9 +44,7 @@ pub fn daily_season(flock: Flock, days: SeasonDays) -> List<Day> {
   season
 }
 
-// Returns whole weeks. The last is cut only once its lights are moved, so that the season's length
-// changes no setting.
-pub fn weekly_season(flock: Flock, days: SeasonDays) -> List<Day> {
+fn weekly_season(flock: Flock, days: SeasonDays) -> List<Day> {
   claim is_ready_to_move(result, flock, days)
   claim every i in 0..days {
     spec day_before = if i >= 1 { result[i - 1].lit() } else { lit_before_start(flock, -1) }
@@ -72,7 +78,7 @@ pub fn first_day(flock: Flock) -> Int {
 }
 
 // What `plan` needs to know of either timer's season, before any lights are moved.
-pub spec fn is_ready_to_move(season: [Day], flock: Flock, days: Int) -> Bool {
+spec fn is_ready_to_move(season: [Day], flock: Flock, days: Int) -> Bool {
   season.size >= days
     and (every day in season { day.slide == 0 and day.daylight.to <= day.lights.to })
     and (every i in 1..days { season[i].start - season[i - 1].start == 24h })
