@@ -74,11 +74,11 @@ fn time_to_come(yesterday: KeptDay, today: KeptDay, tomorrow: KeptDay) -> Moment
 fn kept_days(file: Str, warned_dates: [Text], days: [Day], clocks: Zone) -> List<KeptDay> {
   rows = csv.decode<SavedRow>(file, ',')
   var kept: List<KeptDay> = [unlit_day(days[0].start - 12h)]
-  for at, hold in timer_file.holds(days, clocks) {
+  for at, stretch in timer_file.weekly_rows(days, clocks) {
     // Where noon is close to midnight, two rows can have one date, so the row has to bear it out.
     is_warned = warned_dates.has(rows[at].date) and rows[at].spans_a_change()
-    for i in hold.first..=hold.last {
-      kept.push(kept_day(days[i], rows[at], is_warned and i == hold.first))
+    for i in stretch.first..=stretch.last {
+      kept.push(kept_day(days[i], rows[at], is_warned and i == stretch.first))
     }
   }
 

@@ -5,8 +5,9 @@ import ./flocks { Flock }
 import ./goal { week }
 import ./off_by { goes_off_late }
 import ./repeated_hour { switches_at_repeated_time }
+import ./stretch { Stretch, stretches }
 import ./sun
-import ./timer_file { Hold }
+import ./timer_file
 
 // What the office wants to know about a day.
 table Event     | level: logging.Level | message: LogLine {
@@ -28,43 +29,28 @@ fn Event.happens_on(self, day: Day, flock: Flock) -> Bool {
   }
 }
 
-// Days in a row, by their positions in the season.
-data Stretch { first: Size, last: Size }
-
-spec fn includes(found: [Stretch], position: Int) -> Bool {
-  any stretch in found { stretch.first <= position <= stretch.last }
-}
-
-fn stretches(days: [Day], is_wanted: fn(Day) -> Bool) -> List<Stretch> {
-  // The stretches have every wanted day, and no other.
-  claim every i in 0..days.size { is_wanted(days[i]) == includes(result, i) }
-
-  // They're in order and inside the season, and none touches the next.
-  claim every stretch in result { stretch.first <= stretch.last < days.size }
-  claim every k in 1..result.size { result[k - 1].last + 1 < result[k].first }
-
-  var found = List<Stretch>()
-  for i, day in days {
-    invariant every stretch in found { stretch.first <= stretch.last < i }
-
-    if not is_wanted(day) { continue }
-    if edit found.last() is some(latest) and latest.last == i - 1 {
-      latest.last = i
-    } else {
-      found.push(Stretch { first: i, last: i })
-    }
-  }
-
-  found
-}
-
-// Logs a line for each stretch of days, since one for each day would bury the rest of the log.
 pub fn log_season(flock: Flock, days: [Day]) {
   require not days.is_empty()
 
   claim logging.info called
 
   warn_of_doubtful_details(flock, days[0])
+  log_events(flock, days)
+  weekly_rows: List<Stretch>? = match flock.timer {
+    :daily => none
+    :weekly => timer_file.weekly_rows(days, flock.zone)
+  }
+
+  if weekly_rows is some(rows) {
+    warn_of_midweek_settings(rows, days, flock)
+    warn_of_clock_changes(rows, days, flock)
+  }
+
+  log_planned(flock, days, settings: weekly_rows?.size)
+}
+
+// Logs a line for each stretch of days, since one for each day would bury the rest of the log.
+fn log_events(flock: Flock, days: [Day]) {
   for event in Event.all {
     for stretch in stretches(days, day => event.happens_on(day, flock)) {
       logging.log(event.level, event.message, [
@@ -74,41 +60,35 @@ pub fn log_season(flock: Flock, days: [Day]) {
       ])
     }
   }
+}
 
+// `settings` is the number of rows in a weekly timer's file, and is none for a daily one.
+fn log_planned(flock: Flock, days: [Day], settings: Int?) {
   reached: LogLine = match days.first_where(day => day.lit() >= flock.goal.target) {
     some(day) => "{day.date(flock.zone)}"
     none => "never"
   }
 
-  match flock.timer {
-    :daily => logging.info("planned", [("days", "{days.size}"), ("target_reached", reached)])
-    :weekly => {
-      holds = timer_file.holds(days, flock.zone)
-      warn_of_midweek_settings(holds, days, flock)
-      warn_of_clock_changes(holds, days, flock)
-      logging.info("planned", [
-        ("days", "{days.size}"),
-        ("settings", "{holds.size}"),
-        ("target_reached", reached),
-      ])
-    }
-  }
+  var fields: List<(LogLine, LogLine)> = [("days", "{days.size}")]
+  if settings is some(count) { fields.push(("settings", "{count}")) }
+  fields.push(("target_reached", reached))
+  logging.info("planned", fields)
 }
 
 // A keeper who sees to the timer on one day of the week would miss these.
-fn warn_of_midweek_settings(holds: [Hold], days: [Day], flock: Flock) {
-  for hold in holds {
-    if hold.first % week == 0 { continue }
+fn warn_of_midweek_settings(rows: [Stretch], days: [Day], flock: Flock) {
+  for stretch in rows {
+    if stretch.first % week == 0 { continue }
     logging.warn("the timer needs setting in midweek", [
-      ("date", "{days[hold.first].date(flock.zone)}"),
+      ("date", "{days[stretch.first].date(flock.zone)}"),
     ])
   }
 }
 
 // A timer that has no dates can't be set to both of such a row's times at once.
-fn warn_of_clock_changes(holds: [Hold], days: [Day], flock: Flock) {
-  for hold in holds {
-    day = days[hold.first]
+fn warn_of_clock_changes(rows: [Stretch], days: [Day], flock: Flock) {
+  for stretch in rows {
+    day = days[stretch.first]
     if not day.is_lit_as_clocks_change(flock.zone) { continue }
     logging.warn("the clocks change while the lights are on", [("date", "{day.date(flock.zone)}")])
   }

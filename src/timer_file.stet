@@ -7,6 +7,7 @@ import ./flocks { OffBy, Timer }
 import ./minutes { per_hour }
 import ./off_by { goes_off_late }
 import ./repeated_hour { switches_at_repeated_time }
+import ./stretch { Stretch }
 
 // The switches have their own dates, because either can fall on the other side of midnight.
 data Row {
@@ -31,9 +32,9 @@ pub fn format(days: [Day], clocks: Zone, timer: Timer) -> Text {
   writer.use_header(columns)
   match timer {
     :daily => for day in days { write(edit writer, row_for(day, clocks)) }
-    :weekly => for hold in holds(days, clocks) {
-      until = "{days[hold.last].date(clocks)}"
-      write(edit writer, Row { ..row_for(days[hold.first], clocks), until })
+    :weekly => for stretch in weekly_rows(days, clocks) {
+      until = "{days[stretch.last].date(clocks)}"
+      write(edit writer, Row { ..row_for(days[stretch.first], clocks), until })
     }
   }
 
@@ -44,14 +45,12 @@ fn write(edit writer: csv.Writer, row: Row) {
   writer.write_record(row) catch e { panic("every cell is text: {e}") }
 }
 
-// The days on which one row of a weekly timer's file holds, by their positions in the season.
-pub data Hold { first: Size, last: Size }
-
-// A timer knows only the times that it's set to. So a change of the clocks needs a new row, though
-// the lights keep their real hours, and a new week with the same times doesn't.
-pub fn holds(days: [Day], clocks: Zone) -> List<Hold> {
+// Returns the days that each row of a weekly timer's file covers. A timer knows only the times that
+// it's set to. So a change of the clocks needs a new row, though the lights keep their real hours,
+// and a new week with the same times doesn't.
+pub fn weekly_rows(days: [Day], clocks: Zone) -> List<Stretch> {
   // Each day is in just one of them, in order.
-  claim every hold in result { hold.first <= hold.last < days.size }
+  claim every stretch in result { stretch.first <= stretch.last < days.size }
   claim if not days.is_empty() {
     not result.is_empty() and result[0].first == 0 and result[result.size - 1].last == days.size - 1
   }
@@ -59,24 +58,24 @@ pub fn holds(days: [Day], clocks: Zone) -> List<Hold> {
   claim every k in 1..result.size { result[k].first == result[k - 1].last + 1 }
 
   // A timer that's left alone has each day's own times, and no row repeats the day before's.
-  claim every hold in result {
-    every i in hold.first..=hold.last {
-      timer_times(days[i], clocks) == timer_times(days[hold.first], clocks)
+  claim every stretch in result {
+    every i in stretch.first..=stretch.last {
+      timer_times(days[i], clocks) == timer_times(days[stretch.first], clocks)
     }
   }
 
-  claim every hold in result {
-    hold.first == 0
-      or timer_times(days[hold.first], clocks) != timer_times(days[hold.first - 1], clocks)
+  claim every stretch in result {
+    stretch.first == 0
+      or timer_times(days[stretch.first], clocks) != timer_times(days[stretch.first - 1], clocks)
   }
 
   times = days.map(day => timer_times(day, clocks))
-  var found = List<Hold>()
+  var found = List<Stretch>()
   for i in 0..days.size {
     if edit found.last() is some(latest) and times[i] == times[i - 1] {
       latest.last = i
     } else {
-      found.push(Hold { first: i, last: i })
+      found.push(Stretch { first: i, last: i })
     }
   }
 
@@ -86,8 +85,8 @@ pub fn holds(days: [Day], clocks: Zone) -> List<Hold> {
 fn timer_times(day: Day, clocks: Zone) -> (Text?, Text?) {
   claim result.0 == row_for(day, clocks).on and result.1 == row_for(day, clocks).off
 
-  row = row_for(day, clocks)
-  (row.on, row.off)
+  if not day.has_switches() { return (none, none) }
+  (hhmm(clocks.to_local(day.lights_on())), hhmm(clocks.to_local(day.lights_off())))
 }
 
 fn row_for(day: Day, clocks: Zone) -> Row {
