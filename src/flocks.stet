@@ -25,7 +25,7 @@ pub data Flock {
   off_by: OffBy?,
 }
 
-// A row's cells stay as text until `Row.flock`, so that a mistake affects only that row.
+// A row's cells stay as text until `Entry.flock`, so that a mistake affects only that row.
 data Cells {
   flock: Text,
   latitude: Text,
@@ -42,7 +42,8 @@ Cells is csv.Csv
 
 fn may_be_left_out(column: Str) -> Bool { column is "timer" | "off_by" }
 
-pub type Row {
+// One flock's row of the list, with its cells found by their headings, but not yet checked.
+pub type Entry {
   pub readonly line: Int,
   pub readonly last_line: Int,
   cells: Cells,
@@ -95,13 +96,13 @@ pub fn MisleadingZone.message(self) -> LogLine {
 
 // Fails only if the header can't be understood. It skips rows in which every cell is empty, which
 // spreadsheets often leave at the end.
-pub fn read_rows(text: Str) -> List<Row> {
+pub fn read_entries(text: Str) -> List<Entry> {
   // Each of the sheet's rows that isn't empty is kept, with its lines.
   claim if succeeds {
     spec top = sheet.header(text)
-    every split in sheet.rows(text.lines(), top.last_line, top.cells.size) {
-      split.is_empty()
-        or any row in result { row.line == split.line and row.last_line == split.last_line }
+    every row in sheet.rows(text.lines(), top.last_line, top.cells.size) {
+      row.is_empty()
+        or any entry in result { entry.line == row.line and entry.last_line == row.last_line }
     }
   }
 
@@ -112,17 +113,17 @@ pub fn read_rows(text: Str) -> List<Row> {
     if columns.count(column => column == name) > 1 { fail RepeatedColumn { name } }
   }
 
-  var rows = sheet.rows(text.lines(), header.last_line, columns.size)
+  var entries = sheet.rows(text.lines(), header.last_line, columns.size)
     .filter(row => not row.is_empty())
-    .map(row => Row {
+    .map(row => Entry {
       line: row.line,
       last_line: row.last_line,
       cells: by_column(row.cells, columns),
       flaw: row.flaw,
     })
 
-  mark_shared_names(edit rows)
-  rows
+  mark_shared_names(edit entries)
+  entries
 }
 
 // A space or a hyphen between words is an underscore. So is a no-break space, which looks the same.
@@ -153,32 +154,34 @@ fn cell_under(column: Str, cells: [Text], columns: [Text]) -> Text {
 
 // Names are compared loosely, because on many disks "North" and "north" would be one file. A broken
 // row's name is only a guess, so it isn't held against another flock.
-fn mark_shared_names(edit rows: [Row]) {
+fn mark_shared_names(edit entries: [Entry]) {
   var uses = Map<Text, Int>()
-  for row in rows {
-    if row.flaw is none { uses.increment(unicode.name_key(row.name())) }
+  for entry in entries {
+    if entry.flaw is none { uses.increment(unicode.name_key(entry.name())) }
   }
 
-  for edit row in rows {
-    row.has_shared_name = uses.get(unicode.name_key(row.name())) != 1
+  for edit entry in entries {
+    entry.has_shared_name = uses.get(unicode.name_key(entry.name())) != 1
   }
 }
 
-pub fn Row.name(self) -> Str { @cells.flock }
+pub fn Entry.name(self) -> Str { @cells.flock }
 
-pub fn Row.flock(self) -> Flock {
+pub fn Entry.flock(self) -> Flock {
   if @flaw is some(flaw) { fail BrokenRow { flaw } }
   if not can_name_a_file(@name()) { fail Mistake.name }
   if @name().contains("\u{fffd}") { fail Mistake.name_encoding }
   if @has_shared_name { fail Mistake.shared_name }
   latitude = parse_latitude(@cells.latitude) else fail Mistake.latitude
   longitude = parse_longitude(@cells.longitude) else fail Mistake.longitude
-  clocks = load_zone(@cells.time_zone)
+  if misleading_zone(@cells.time_zone) is some(misleading) { fail misleading }
+  clocks = tzdata.load(@cells.time_zone) else fail Mistake.time_zone
   start = time.Date.parse(@cells.start) else fail Mistake.start
   target = minutes.parse_length(@cells.target) else fail Mistake.target
   current = parse_current(@cells.current) else fail Mistake.current
   timer = parse_timer(@cells.timer) else fail Mistake.timer
   off_by = parse_off_by(@cells.off_by)
+  if off_by is none and not @cells.off_by.is_empty() { fail Mistake.off_by }
   Flock {
     name: @name(),
     place: Place { latitude, longitude },
@@ -199,12 +202,8 @@ fn can_name_a_file(name: Str) -> Bool {
 fn parse_latitude(text: Str) -> Latitude? { Latitude.of(try text.to_float()) }
 fn parse_longitude(text: Str) -> Longitude? { Longitude.of(try text.to_float()) }
 
-fn load_zone(name: Str) -> Zone {
-  for misleading in MisleadingZone.all {
-    if name == misleading.written.unquoted() { fail misleading }
-  }
-
-  tzdata.load(name) else fail Mistake.time_zone
+fn misleading_zone(name: Str) -> MisleadingZone? {
+  MisleadingZone.all.first_where(misleading => misleading.written.unquoted() == name)
 }
 
 fn parse_current(text: Str) -> minutes.Length? {
@@ -215,9 +214,4 @@ fn parse_timer(text: Str) -> Timer? {
   if text.is_empty() { :daily } else { Timer.from_name(text.lower_ascii()) }
 }
 
-fn parse_off_by(text: Str) -> OffBy? {
-  if text.is_empty() { return none }
-  since_midnight = minutes.parse_length(text) else fail Mistake.off_by
-  off_by = OffBy.of(since_midnight) else fail Mistake.off_by
-  off_by
-}
+fn parse_off_by(text: Str) -> OffBy? { OffBy.of(try minutes.parse_length(text)) }

@@ -2,7 +2,7 @@ import ./samples { with_cell }
 
 const header = "flock,latitude,longitude,time_zone,start,target,current\n"
 
-fn read_flock(row: Str) -> Flock { read_rows("{header}{row}")[0].flock() }
+fn read_flock(row: Str) -> Flock { read_entries("{header}{row}")[0].flock() }
 
 test "a row is a flock" {
   flock = read_flock("Hill Barn,43.07,-89.4,America/Chicago,2027-09-01,16:00,14:30")
@@ -14,13 +14,13 @@ test "a row is a flock" {
 }
 
 test "a spreadsheet's file is read, with its own order, extra columns and empty rows" {
-  rows = read_rows(
+  entries = read_entries(
     "\u{feff}Owner, Flock,Current,Target,Start,Time_Zone,Longitude,Latitude\r\n"
       + ",,,,,,,\r\nAnn,\"Høns, east\", ,16, 2027-09-01,Europe/Oslo,10.7,59.9\r\n"
   )
-  expect rows.map(row => row.line) == [3]
-  expect rows[0].flock().name == "Høns, east"
-  expect rows[0].flock().goal == Goal { target: 960, current: 0 }
+  expect entries.map(entry => entry.line) == [3]
+  expect entries[0].flock().name == "Høns, east"
+  expect entries[0].flock().goal == Goal { target: 960, current: 0 }
 }
 
 test "a mistake names its column" {
@@ -41,15 +41,15 @@ test "a name has to suit a file" {
 
 test "flocks that share a name are both refused, and the others aren't" {
   rest = ",0,0,UTC,2027-09-01,16,\n"
-  rows = read_rows("{header}North{rest}South{rest}north{rest}")
-  expect rows[each(0, 2)].flock() fails Mistake.shared_name
-  expect rows[1].flock().name == "South"
+  entries = read_entries("{header}North{rest}South{rest}north{rest}")
+  expect entries[each(0, 2)].flock() fails Mistake.shared_name
+  expect entries[1].flock().name == "South"
 }
 
 test "a file with a missing column or a broken header is refused whole" {
-  expect read_rows("") fails MissingColumn { name: "flock" }
-  expect read_rows(header.replace("current", "curent")) fails MissingColumn { name: "current" }
-  expect read_rows("\"{header}") fails csv.ParseError { line: 1, kind: :unclosed_quote }
+  expect read_entries("") fails MissingColumn { name: "flock" }
+  expect read_entries(header.replace("current", "curent")) fails MissingColumn { name: "current" }
+  expect read_entries("\"{header}") fails csv.ParseError { line: 1, kind: :unclosed_quote }
 }
 
 test "a row with too few or too many cells is refused, since they may have shifted" {
@@ -59,19 +59,20 @@ test "a row with too few or too many cells is refused, since they may have shift
 
 test "a broken row's name isn't held against another flock" {
   rest = ",0,0,UTC,2027-09-01,16,\n"
-  rows = read_rows("{header}Hill, east{rest}Hill{rest}")
-  expect rows[0].flock() fails BrokenRow { flaw: :wrong_cell_count }
-  expect rows[1].flock().name == "Hill"
+  entries = read_entries("{header}Hill, east{rest}Hill{rest}")
+  expect entries[0].flock() fails BrokenRow { flaw: :wrong_cell_count }
+  expect entries[1].flock().name == "Hill"
 }
 
 test "a note may have line breaks" {
   rest = ",0,0,UTC,2027-09-01,16,\n"
-  rows = read_rows("\n\"Our notes\",{header}\"old\nbarn\",a{rest},b{rest}")
-  expect rows.map(row => (row.line, row.last_line, row.flock().name)) == [(3, 4, "a"), (5, 5, "b")]
+  entries = read_entries("\n\"Our notes\",{header}\"old\nbarn\",a{rest},b{rest}")
+  expect entries.map(entry => (entry.line, entry.last_line, entry.flock().name))
+    == [(3, 4, "a"), (5, 5, "b")]
 }
 
 test "a heading may not, even as a space around it, or where it hides a column" {
-  expect read_rows(
+  expect read_entries(
     each(
       "\n\"Our\nnotes\",{header}",
       header.replace("flock", "\"flock\r\n\""),
@@ -106,15 +107,16 @@ fn expect_others_are_read(slips_by_row: [List<Slip>]) {
     text.add("{row}\n")
   }
 
-  rows = read_rows(text)
+  entries = read_entries(text)
   for i, slips in slips_by_row {
     if not slips.is_empty() { continue }
-    namesakes = rows.filter(row => row.name() == "barn-{i}-a" and row.flaw is none)
+    namesakes = entries.filter(entry => entry.name() == "barn-{i}-a" and entry.flaw is none)
     if namesakes.size > 1 {
       // A slip gave another row this name, which is the exception to rule 7 of NOTES.md.
-      for row in namesakes { expect row.flock() fails Mistake.shared_name }
+      for entry in namesakes { expect entry.flock() fails Mistake.shared_name }
     } else {
-      expect namesakes.map(row => row.flock().place) == [Place { latitude: 43.0, longitude: -89.0 }]
+      expect namesakes.map(entry => entry.flock().place)
+        == [Place { latitude: 43.0, longitude: -89.0 }]
     }
   }
 }
@@ -131,9 +133,9 @@ test "unless a slip turns one flock's name into another's" {
 
 test "two ditto marks don't hide the second flock in the first one's note" {
   rest = ",0,0,UTC,2027-09-01,16,,"
-  rows = read_rows("{header.trim()},notes\na{rest}old barn\nb{rest}\"\nc{rest}\"\nd{rest}\n")
-  expect rows.map(row => row.name()) == ["a", "b", "c", "d"]
-  expect rows[each(1, 2)].flock() fails BrokenRow { flaw: :unclosed_quote }
+  entries = read_entries("{header.trim()},notes\na{rest}old barn\nb{rest}\"\nc{rest}\"\nd{rest}\n")
+  expect entries.map(entry => entry.name()) == ["a", "b", "c", "d"]
+  expect entries[each(1, 2)].flock() fails BrokenRow { flaw: :unclosed_quote }
 }
 
 // What someone might type in a column of notes.
@@ -159,21 +161,21 @@ test "whatever the notes, each flock has its own row, refused only for its own m
     text.add(with_cell("{name},43,-89,UTC,2027-09-01,16,", column, note.cell))
   }
 
-  expect read_rows(text).map(row => (row.line, row.flaw is none)) == expected
+  expect read_entries(text).map(entry => (entry.line, entry.flaw is none)) == expected
 }
 
 test "columns that aren't used may share a heading" {
-  rows = read_rows("{header.trim()},Notes,notes\na,0,0,UTC,2027-09-01,16,,old,barn\n")
-  expect rows.map(row => row.flock().name) == ["a"]
+  entries = read_entries("{header.trim()},Notes,notes\na,0,0,UTC,2027-09-01,16,,old,barn\n")
+  expect entries.map(entry => entry.flock().name) == ["a"]
 }
 
 test "but those that are used may not" {
-  expect read_rows("{header.trim()}, Target\n") fails RepeatedColumn { name: "target" }
+  expect read_entries("{header.trim()}, Target\n") fails RepeatedColumn { name: "target" }
 }
 
 test "an empty row may come before the header" {
-  rows = read_rows("{each(",,,,,,", " ")}\n{header}a,0,0,UTC,2027-09-01,16,\n")
-  expect rows.map(row => (row.line, row.flock().name)) == [(3, "a")]
+  entries = read_entries("{each(",,,,,,", " ")}\n{header}a,0,0,UTC,2027-09-01,16,\n")
+  expect entries.map(entry => (entry.line, entry.flock().name)) == [(3, "a")]
 }
 
 test "spaces are ignored around a quoted cell too" {
@@ -247,10 +249,10 @@ test "a list means the same in any layout" (layout: Layout) {
     name
   })) + layout.write(cells)
 
-  rows = read_rows(if layout.has_byte_order_mark { "\u{feff}{text}" } else { text })
-  expect rows.map(row => row.line) == [text.lines().size]
-  expect rows[0].cells == read_rows(header + plain_row)[0].cells
-  expect rows[0].flock().name == "Hill Barn"
+  entries = read_entries(if layout.has_byte_order_mark { "\u{feff}{text}" } else { text })
+  expect entries.map(entry => entry.line) == [text.lines().size]
+  expect entries[0].cells == read_entries(header + plain_row)[0].cells
+  expect entries[0].flock().name == "Hill Barn"
 }
 
 // People write the abbreviation that their clocks show, such as CST, whatever it means to IANA.
@@ -293,7 +295,7 @@ test "just EST, MST and GMT are refused, and every other IANA name gives its own
 fn read_timer(cell: Str, column: Int = 7) -> Timer {
   text =
     with_cell(header.trim(), column, " Timer") + with_cell("a,0,0,UTC,2027-09-01,16,", column, cell)
-  read_rows(text)[0].flock().timer
+  read_entries(text)[0].flock().timer
 }
 
 test "a timer is daily unless its column says weekly" {
@@ -307,13 +309,13 @@ test "any other timer is a mistake" {
 }
 
 test "the timer's column may not come twice" {
-  expect read_rows("{header.trim()},timer,Timer\n") fails RepeatedColumn { name: "timer" }
+  expect read_entries("{header.trim()},timer,Timer\n") fails RepeatedColumn { name: "timer" }
 }
 
 fn read_off_by(cell: Str, column: Int = 7) -> OffBy? {
   text = with_cell(header.trim(), column, "Off_By ")
     + with_cell("a,0,0,UTC,2027-09-01,16,", column, cell)
-  read_rows(text)[0].flock().off_by
+  read_entries(text)[0].flock().off_by
 }
 
 test "a flock has no off_by unless its column gives one, written as a target is" {
@@ -355,11 +357,12 @@ test "in any heading, a space or a hyphen is an underscore, and other spellings 
   // Each cell has its column's name.
   text = "{names.replace(column, heading)}\n{names}\n"
   if joiner.is_underscore {
-    expect read_rows(text)[0].cells == read_rows("{names}\n{names}\n")[0].cells
+    expect read_entries(text)[0].cells == read_entries("{names}\n{names}\n")[0].cells
   } else if may_be_left_out(column) {
-    expect read_rows(text)[0].cells == read_rows("{names}\n{names.replace(column, "")}\n")[0].cells
+    expect read_entries(text)[0].cells
+      == read_entries("{names}\n{names.replace(column, "")}\n")[0].cells
   } else {
-    expect read_rows(text) fails MissingColumn { name: column }
+    expect read_entries(text) fails MissingColumn { name: column }
   }
 }
 
@@ -370,8 +373,8 @@ test "two headings stop the run just if they name one of the program's columns" 
   text =
     "{names},{first.heading("our_notes")},{second.heading("our_notes")},{second.heading(column)}\n"
   if second.is_underscore {
-    expect read_rows(text) fails RepeatedColumn { name: column }
+    expect read_entries(text) fails RepeatedColumn { name: column }
   } else {
-    expect read_rows(text).is_empty()
+    expect read_entries(text).is_empty()
   }
 }

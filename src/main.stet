@@ -38,38 +38,38 @@ claim never uses Log except [plan_and_log, cli.report, io.report]
 
 fn main() -> u8 {
   options = cli.read<Options>("coop-lights") catch e { return cli.report(e) }
-  rows = prepare(options) catch e {
+  entries = prepare(options) catch e {
     return io.report(could_not_start, "coop-lights: {system.unquoted_line("{e}")}")
   }
 
-  planned = cores.map(rows, row => plan_and_log(row, options)).count(is_saved => is_saved)
-  Console.print("planned {planned.with_commas()} of {rows.size.with_noun("flock", "flocks")}")
-  if planned == rows.size { 0 } else { some_flocks_failed }
+  planned = cores.map(entries, entry => plan_and_log(entry, options)).count(is_saved => is_saved)
+  Console.print("planned {planned.with_commas()} of {entries.size.with_noun("flock", "flocks")}")
+  if planned == entries.size { 0 } else { some_flocks_failed }
 }
 
 // Does all that can fail before there's a flock to blame.
-fn prepare(options: Options) -> List<flocks.Row> {
+fn prepare(options: Options) -> List<flocks.Entry> {
   // Bytes that aren't UTF-8 become U+FFFD, so that they're a mistake in just their own cell.
-  rows = flocks.read_rows(io.read(options.list.path()).utf8_lossy())
+  entries = flocks.read_entries(io.read(options.list.path()).utf8_lossy())
   io.make_folders(options.folder.path())
-  rows
+  entries
 }
 
 // Returns whether the flock's schedule was saved. This mustn't fail, or it would cancel the others.
-fn plan_and_log(row: flocks.Row, options: Options) -> Bool {
+fn plan_and_log(entry: flocks.Entry, options: Options) -> Bool {
   claim succeeds
 
   // Every row is logged, as planned or not. Just those of several lines get a warning that gives
   // them.
   claim if result { report.log_season returned _ } else { logging.error called }
-  claim report.warn_of_several_lines.calls.size == if row.last_line > row.line { 1 } else { 0 }
+  claim report.warn_of_several_lines.calls.size == if entry.last_line > entry.line { 1 } else { 0 }
   claim before report.warn_of_several_lines(line, last_line) {
-    line == row.line and last_line == row.last_line
+    line == entry.line and last_line == entry.last_line
   }
 
-  with Log = logging.ExtraFields { fields: [("flock", "{row.name()}")] } {
-    if row.last_line > row.line { report.warn_of_several_lines(row.line, row.last_line) }
-    plan_and_save(row.flock(), options) catch e {
+  with Log = logging.ExtraFields { fields: [("flock", "{entry.name()}")] } {
+    if entry.last_line > entry.line { report.warn_of_several_lines(entry.line, entry.last_line) }
+    plan_and_save(entry.flock(), options) catch e {
       reason: LogLine = match e {
         flocks.BrokenRow(broken) => "{broken.flaw.message()}"
         flocks.Mistake(mistake) => mistake.message
@@ -80,7 +80,7 @@ fn plan_and_log(row: flocks.Row, options: Options) -> Bool {
         io.Error(failure) => "{failure}"
       }
 
-      logging.error("not planned: {reason}", [("line", "{row.line}")])
+      logging.error("not planned: {reason}", [("line", "{entry.line}")])
       return false
     }
   }

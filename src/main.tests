@@ -112,7 +112,7 @@ fn expect_log_matches_files(rows: Str, days: Int) {
   with_flocks(rows, () => {
     run = run_command("flocks.csv out --days {days}")
     expect run.exit_code == 0
-    listed = flocks.read_rows(header + rows).map(row => row.flock())
+    listed = flocks.read_entries(header + rows).map(entry => entry.flock())
     expect listed.sum(flock => lines_of(flock.name, run.stderr).size) == run.stderr.lines().size
     for flock in listed {
       file = read_file("out/{flock.name}.csv") else panic("{flock.name} has no file")
@@ -416,15 +416,15 @@ table Note        | cell: Str {
   closes_comma    | "vent, 12\""
 }
 
-type Entry = flock(Note) | mistaken_flock(Note) | only_a_note(Note) | empty_row | blank_line
+type Line = flock(Note) | mistaken_flock(Note) | only_a_note(Note) | empty_row | blank_line
 type NotesColumn = Int where 0 <= it <= 7
 
-data NotedList { column: NotesColumn, entries: List<Entry>, is_crlf: Bool }
+data NotedList { column: NotesColumn, lines: List<Line>, is_crlf: Bool }
 
 fn NotedList.text(self, heading: Str) -> Text {
   var text = with_cell(header.trim(), @column, heading)
-  for i, entry in @entries {
-    text.add(match entry {
+  for i, line in @lines {
+    text.add(match line {
       :flock(note) => with_cell("<{i}>,43,-89,UTC,2027-09-01,16,", @column, note.cell)
       :mistaken_flock(note) => with_cell("<{i}>,93,-89,UTC,2027-09-01,16,", @column, note.cell)
       :only_a_note(note) => with_cell(",,,,,,", @column, note.cell)
@@ -793,7 +793,7 @@ fn expect_hand_set_timers_work(rows: Str, season: Int, bedtime: Bedtime) -> List
   with_flocks("", () => {
     write_file("flocks.csv", list)
     log = run_command("flocks.csv out --days {season}").stderr
-    for flock in flocks.read_rows(list).map(row => row.flock()) {
+    for flock in flocks.read_entries(list).map(entry => entry.flock()) {
       file = read_file("out/{flock.name}.csv") else panic("{flock.name} has no file")
       warned = lines_of(flock.name, log)
         .filter(line => line.starts_with(clock_change_message))

@@ -33,7 +33,7 @@ pub fn Barn.row(self, start: Str, target: Str, current: Str = "") -> Text {
 }
 
 pub fn Barn.flock(self, start: Str, target: Str, current: Str = "") -> Flock {
-  flocks.read_rows(header + @row(start, target, current))[0].flock()
+  flocks.read_entries(header + @row(start, target, current))[0].flock()
 }
 
 // Barns whose clocks change at different hours of the night, and by different amounts.
@@ -85,7 +85,7 @@ pub fn AnyFlock.row(self, name: Str) -> Text {
   "{cells.join(",")}\n"
 }
 
-pub fn AnyFlock.flock(self) -> Flock { flocks.read_rows(header + @row("any"))[0].flock() }
+pub fn AnyFlock.flock(self) -> Flock { flocks.read_entries(header + @row("any"))[0].flock() }
 
 pub fn on_weekly_timer(flock: Flock) -> Flock { Flock { ..flock, timer: :weekly } }
 

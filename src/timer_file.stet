@@ -10,7 +10,7 @@ import ./repeated_hour { switches_at_repeated_time }
 import ./stretch { Stretch }
 
 // The switches have their own dates, because either can fall on the other side of midnight.
-data Row {
+data ScheduleRow {
   date: Text,
   sunrise: Text?,
   sunset: Text?,
@@ -23,10 +23,10 @@ data Row {
   until: Text? = none,  // Only a weekly timer's file has this column.
 }
 
-Row is csv.Csv
+ScheduleRow is csv.Csv
 
 pub fn format(days: [Day], clocks: Zone, timer: Timer) -> Text {
-  columns = csv.column_names<Row>().filter(name => name != "until" or timer is :weekly)
+  columns = csv.column_names<ScheduleRow>().filter(name => name != "until" or timer is :weekly)
   var writer = csv.Writer.for_programs(',', line_ending: :lf)
   writer.write_row(columns)
   writer.use_header(columns)
@@ -34,14 +34,14 @@ pub fn format(days: [Day], clocks: Zone, timer: Timer) -> Text {
     :daily => for day in days { write(edit writer, row_for(day, clocks)) }
     :weekly => for stretch in weekly_rows(days, clocks) {
       until = "{days[stretch.last].date(clocks)}"
-      write(edit writer, Row { ..row_for(days[stretch.first], clocks), until })
+      write(edit writer, ScheduleRow { ..row_for(days[stretch.first], clocks), until })
     }
   }
 
   writer.take_text()
 }
 
-fn write(edit writer: csv.Writer, row: Row) {
+fn write(edit writer: csv.Writer, row: ScheduleRow) {
   writer.write_record(row) catch e { panic("every cell is text: {e}") }
 }
 
@@ -89,7 +89,7 @@ fn timer_times(day: Day, clocks: Zone) -> (Text?, Text?) {
   (hhmm(clocks.to_local(day.lights_on())), hhmm(clocks.to_local(day.lights_off())))
 }
 
-fn row_for(day: Day, clocks: Zone) -> Row {
+fn row_for(day: Day, clocks: Zone) -> ScheduleRow {
   claim result.date == time.date_text(day.date(clocks))
   claim result.natural == minutes.format_length(day.natural())
   claim result.lit == minutes.format_length(day.lit())
@@ -130,7 +130,7 @@ fn row_for(day: Day, clocks: Zone) -> Row {
     }
   }
 
-  var row = Row {
+  var row = ScheduleRow {
     date: "{day.date(clocks)}",
     sunrise: day.sunrise().map(point => hhmm(day.clock_at(point, clocks))),
     sunset: day.sunset().map(point => hhmm(day.clock_at(point, clocks))),
@@ -153,7 +153,7 @@ pub proof fn late_days_have_late_rows(day: Day, off_by: OffBy, clocks: Zone) {
   }
 }
 
-spec fn is_late(row: Row, off_by: Int) -> Bool {
+spec fn is_late(row: ScheduleRow, off_by: Int) -> Bool {
   date = time.parsed_date(row.date) else return false
   off_date = time.parsed_date(row.off_date else "") else return false
   off = minutes.from_hhmm(row.off else "") else return false
@@ -171,7 +171,7 @@ pub proof fn other_rows_span_their_length(day: Day, clocks: Zone) {
   }
 }
 
-spec fn minutes_by_the_clock(row: Row) -> Int {
+spec fn minutes_by_the_clock(row: ScheduleRow) -> Int {
   on_date = time.parsed_date(row.on_date else "") else return -1
   off_date = time.parsed_date(row.off_date else "") else return -1
   on = minutes.from_hhmm(row.on else "") else return -1

@@ -41,7 +41,7 @@ test "under the midnight sun each day ends as the next begins" {
 
 test "a date that the zone skipped has no row" {
   samoa = "samoa,-13.83,-171.77,Pacific/Apia,2011-12-29,16,"
-  flock = flocks.read_rows(samples.header + samoa)[0].flock()
+  flock = flocks.read_entries(samples.header + samoa)[0].flock()
   expect rows(flock, 2).map(row => "{row[..10]}") == ["2011-12-29", "2011-12-31"]
 }
 
@@ -56,7 +56,7 @@ test "lights that would come on in the repeated hour slide to its nearer end" {
 test "lights that have no other way out of it come on before solar midnight" {
   // Alaska's clocks go back from 02:00 to 01:00, which is when this barn's solar day begins.
   anchorage = "anchorage,61.22,-149.9,America/Anchorage,2027-11-06,23:30,23:30"
-  expect rows(flocks.read_rows(samples.header + anchorage)[0].flock(), 2) == [
+  expect rows(flocks.read_entries(samples.header + anchorage)[0].flock(), 2) == [
     "2027-11-06,0941,1745,8:04,23:30,2027-11-06,0200,2027-11-07,0130",
     "2027-11-07,0844,1642,7:58,23:30,2027-11-07,0159,2027-11-08,0029",
   ]
@@ -177,7 +177,7 @@ test "so it does for any flock, except on the days that the log warns of" (any_f
 }
 
 test "and in the odd cases: no room to slide, clocks with odd seconds, the calendar's ends" {
-  flock = flocks.read_rows(
+  flock = flocks.read_entries(
     samples.header + each(
       "troll,-72.01,2.53,Antarctica/Troll,2027-10-20,16,",
       "azores,37.74,-25.67,Atlantic/Azores,2027-10-20,24,24",
@@ -215,7 +215,7 @@ test "a timer gets each day's off before the next day's on, wherever solar midni
     ("Australia/Lord_Howe", "2027-04-02"),
     ("Antarctica/Troll", "2027-10-29"),
   )
-  flock = flocks.read_rows("{samples.header}a,0,0,{clocks},{start},24,24")[0].flock()
+  flock = flocks.read_entries("{samples.header}a,0,0,{clocks},{start},24,24")[0].flock()
   latitude = each(-72.0, -33.0, 61.0)
   for longitude in -180..=180 {
     for length in 22 * 60..=24 * 60 by 10 {
@@ -240,7 +240,7 @@ test "a weekly timer's file has a row only where the times change" {
 }
 
 fn weekly_flock(row: Str) -> Flock {
-  on_weekly_timer(flocks.read_rows(samples.header + row)[0].flock())
+  on_weekly_timer(flocks.read_entries(samples.header + row)[0].flock())
 }
 
 test "its switches are empty while the lights stay off" {
@@ -375,7 +375,7 @@ fn switch_times(flock: Flock, days: Int) -> List<Text> {
   csv.rows(file_for(flock, days), ',')[1..].map(cells => "{cells[6]}-{cells[8]}")
 }
 
-fn listed_flock(row: Str) -> Flock { flocks.read_rows(samples.header + row)[0].flock() }
+fn listed_flock(row: Str) -> Flock { flocks.read_entries(samples.header + row)[0].flock() }
 
 test "off_by moves the lights earlier, to that time on the barn's clocks" {
   flock = with_off_by(Barn.madison.flock("2027-11-01", "16", current: "16"), "19:00")
