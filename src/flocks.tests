@@ -1,8 +1,4 @@
-import ./samples { with_cell }
-
-const header = "flock,latitude,longitude,time_zone,start,target,current\n"
-
-fn read_flock(row: Str) -> Flock { read_entries("{header}{row}")[0].flock() }
+import ./samples { header, list_of, read_flock, read_flocks, with_cell }
 
 test "a row is a flock" {
   flock = read_flock("Hill Barn,43.07,-89.4,America/Chicago,2027-09-01,16:00,14:30")
@@ -133,7 +129,7 @@ test "unless a slip turns one flock's name into another's" {
 
 test "two ditto marks don't hide the second flock in the first one's note" {
   rest = ",0,0,UTC,2027-09-01,16,,"
-  entries = read_entries("{header.trim()},notes\na{rest}old barn\nb{rest}\"\nc{rest}\"\nd{rest}\n")
+  entries = read_entries(list_of("a{rest}old barn\nb{rest}\"\nc{rest}\"\nd{rest}\n", "notes"))
   expect entries.map(entry => entry.name()) == ["a", "b", "c", "d"]
   expect entries[each(1, 2)].flock() fails BrokenRow { flaw: :unclosed_quote }
 }
@@ -165,12 +161,12 @@ test "whatever the notes, each flock has its own row, refused only for its own m
 }
 
 test "columns that aren't used may share a heading" {
-  entries = read_entries("{header.trim()},Notes,notes\na,0,0,UTC,2027-09-01,16,,old,barn\n")
+  entries = read_entries(list_of("a,0,0,UTC,2027-09-01,16,,old,barn\n", "Notes,notes"))
   expect entries.map(entry => entry.flock().name) == ["a"]
 }
 
 test "but those that are used may not" {
-  expect read_entries("{header.trim()}, Target\n") fails RepeatedColumn { name: "target" }
+  expect read_entries(list_of("", " Target")) fails RepeatedColumn { name: "target" }
 }
 
 test "an empty row may come before the header" {
@@ -292,11 +288,13 @@ test "just EST, MST and GMT are refused, and every other IANA name gives its own
   ) fails Mistake.time_zone
 }
 
-fn read_timer(cell: Str, column: Int = 7) -> Timer {
-  text =
-    with_cell(header.trim(), column, " Timer") + with_cell("a,0,0,UTC,2027-09-01,16,", column, cell)
-  read_entries(text)[0].flock().timer
+// Reads a flock whose list has one more column, at this position.
+fn flock_with_cell(heading: Str, cell: Str, column: Int) -> Flock {
+  row = with_cell("a,0,0,UTC,2027-09-01,16,", column, cell)
+  read_flocks(with_cell(header.trim(), column, heading) + row)[0]
 }
+
+fn read_timer(cell: Str, column: Int = 7) -> Timer { flock_with_cell(" Timer", cell, column).timer }
 
 test "a timer is daily unless its column says weekly" {
   expect read_flock("a,0,0,UTC,2027-09-01,16,").timer == :daily
@@ -309,13 +307,11 @@ test "any other timer is a mistake" {
 }
 
 test "the timer's column may not come twice" {
-  expect read_entries("{header.trim()},timer,Timer\n") fails RepeatedColumn { name: "timer" }
+  expect read_entries(list_of("", "timer,Timer")) fails RepeatedColumn { name: "timer" }
 }
 
 fn read_off_by(cell: Str, column: Int = 7) -> OffBy? {
-  text = with_cell(header.trim(), column, "Off_By ")
-    + with_cell("a,0,0,UTC,2027-09-01,16,", column, cell)
-  read_entries(text)[0].flock().off_by
+  flock_with_cell("Off_By ", cell, column).off_by
 }
 
 test "a flock has no off_by unless its column gives one, written as a target is" {

@@ -8,7 +8,7 @@ import ./goal { Goal }
 import ./keeper { Bedtime }
 import ./minutes
 import ./repeated_hour { switches_at_repeated_time }
-import ./samples { AnyFlock, Barn, Change, ChangingBarn, header, with_cell }
+import ./samples { AnyFlock, Barn, Change, ChangingBarn, header, list_of, read_flocks, with_cell }
 
 // Runs a test's commands on a machine whose flocks.csv has these rows.
 fn with_flocks(rows: Str, scene: fn()) {
@@ -112,7 +112,7 @@ fn expect_log_matches_files(rows: Str, days: Int) {
   with_flocks(rows, () => {
     run = run_command("flocks.csv out --days {days}")
     expect run.exit_code == 0
-    listed = flocks.read_entries(header + rows).map(entry => entry.flock())
+    listed = read_flocks(list_of(rows))
     expect listed.sum(flock => lines_of(flock.name, run.stderr).size) == run.stderr.lines().size
     for flock in listed {
       file = read_file("out/{flock.name}.csv") else panic("{flock.name} has no file")
@@ -793,7 +793,7 @@ fn expect_hand_set_timers_work(rows: Str, season: Int, bedtime: Bedtime) -> List
   with_flocks("", () => {
     write_file("flocks.csv", list)
     log = run_command("flocks.csv out --days {season}").stderr
-    for flock in flocks.read_entries(list).map(entry => entry.flock()) {
+    for flock in read_flocks(list) {
       file = read_file("out/{flock.name}.csv") else panic("{flock.name} has no file")
       warned = lines_of(flock.name, log)
         .filter(line => line.starts_with(clock_change_message))

@@ -7,6 +7,17 @@ import ./minutes
 
 pub const header = "flock,latitude,longitude,time_zone,start,target,current\n"
 
+// Returns a list with these rows. `more_columns` has any headings that follow the usual seven.
+pub fn list_of(rows: Str, more_columns: Str = "") -> Text {
+  if more_columns.is_empty() { header + rows } else { "{header.trim()},{more_columns}\n{rows}" }
+}
+
+pub fn read_flocks(list: Str) -> List<Flock> {
+  flocks.read_entries(list).map(entry => entry.flock())
+}
+
+pub fn read_flock(row: Str) -> Flock { flocks.read_entries(list_of(row))[0].flock() }
+
 // Returns the row as a line, with one more cell.
 pub fn with_cell(row: Str, column: Int, cell: Str) -> Text {
   var cells = row.split(',').map(old_cell => "{old_cell}")
@@ -33,7 +44,7 @@ pub fn Barn.row(self, start: Str, target: Str, current: Str = "") -> Text {
 }
 
 pub fn Barn.flock(self, start: Str, target: Str, current: Str = "") -> Flock {
-  flocks.read_entries(header + @row(start, target, current))[0].flock()
+  read_flock(@row(start, target, current))
 }
 
 // Barns whose clocks change at different hours of the night, and by different amounts.
@@ -85,7 +96,7 @@ pub fn AnyFlock.row(self, name: Str) -> Text {
   "{cells.join(",")}\n"
 }
 
-pub fn AnyFlock.flock(self) -> Flock { flocks.read_entries(header + @row("any"))[0].flock() }
+pub fn AnyFlock.flock(self) -> Flock { read_flock(@row("any")) }
 
 pub fn on_weekly_timer(flock: Flock) -> Flock { Flock { ..flock, timer: :weekly } }
 

@@ -5,7 +5,7 @@ import ./goal { Goal }
 import ./minutes
 import ./off_by { goes_off_late }
 import ./repeated_hour { switches_at_repeated_time }
-import ./samples { AnyFlock, Barn, ChangingBarn, on_weekly_timer, with_off_by }
+import ./samples { AnyFlock, Barn, ChangingBarn, on_weekly_timer, read_flock, with_off_by }
 import ./sun { Span }
 
 test "the season begins on the start date, on either side of the date line" {
@@ -69,13 +69,13 @@ test "nor does it at every third degree of latitude, whenever the season starts"
 // then shrinks at once. Holding it would break the weekly limit, so rule 4 of NOTES.md gives way.
 test "just short of the midnight sun, the weekly limit shortens a day after midsummer" {
   row = "a,65.7,22,Europe/Stockholm,2027-06-10,23:36,"
-  days = plan(flocks.read_entries(samples.header + row)[0].flock(), 17)
+  days = plan(read_flock(row), 17)
   expect days[11..].map(day => minutes.format_length(day.lit()))
     == ["23:36", "23:35", "23:32", "23:34", "23:36", "23:36"]
 }
 
 test "the midsummer dip can come back every week until the day reaches the target" {
-  flock = flocks.read_entries("{samples.header}a,-65.25,0,UTC,2027-09-01,24:00,")[0].flock()
+  flock = read_flock("a,-65.25,0,UTC,2027-09-01,24:00,")
   days = plan(flock, 365)
   var dips = List<Text>()
   for i in 1..days.size {
@@ -136,7 +136,7 @@ test "a weekly timer's switch is moved out of a repeated hour for that day alone
 
 test "lights that stay off have no switch in a repeated hour, even if the sun rises in it" {
   row = "troll,-72.01,2.53,Antarctica/Troll,2027-10-31,16,"
-  flock = flocks.read_entries(samples.header + row)[0].flock()
+  flock = read_flock(row)
   expect switches_at_repeated_time(plan(flock, 1)[0], flock.zone)
   expect not switches_at_repeated_time(plan(on_weekly_timer(flock), 1)[0], flock.zone)
 }
@@ -253,7 +253,7 @@ test "and where the clocks repeat or skip off_by, skip a date, or have odd secon
     "71.29,-156.79,America/Anchorage,2027-11-15",
   )
   length = each("16", "22", "23:15", "24")
-  flock = flocks.read_entries("{samples.header}a,{cells},{length},{length}")[0].flock()
+  flock = read_flock("a,{cells},{length},{length}")
   timed = Flock { ..flock, timer: each(Timer.all) }
   expect_plan_matches_model(with_off_by(timed, each("12:00", "22:59", "23:00", "23:45")), 10)
 }
@@ -262,7 +262,7 @@ test "and where off_by has the lights come on, or go off, around a repeated hour
   barn = each(ChangingBarn.all)
   change = barn.clock_change(:back)
   row = "a,{barn.cells},{time.date(change - 48h)},16,16"
-  flock = Flock { ..flocks.read_entries(samples.header + row)[0].flock(), timer: each(Timer.all) }
+  flock = Flock { ..read_flock(row), timer: each(Timer.all) }
   for length in 10 * 60..=24 * 60 by 35 {
     for off_by in 12 * 60..24 * 60 by 25 {
       goal = Goal { target: length, current: length }

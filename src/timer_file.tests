@@ -1,6 +1,6 @@
 import ./flocks { Flock }
 import ./goal { Goal }
-import ./samples { AnyFlock, Barn, on_weekly_timer, with_off_by }
+import ./samples { AnyFlock, Barn, on_weekly_timer, read_flock, with_off_by }
 import ./schedule
 import ./sun
 
@@ -41,7 +41,7 @@ test "under the midnight sun each day ends as the next begins" {
 
 test "a date that the zone skipped has no row" {
   samoa = "samoa,-13.83,-171.77,Pacific/Apia,2011-12-29,16,"
-  flock = flocks.read_entries(samples.header + samoa)[0].flock()
+  flock = read_flock(samoa)
   expect rows(flock, 2).map(row => "{row[..10]}") == ["2011-12-29", "2011-12-31"]
 }
 
@@ -56,7 +56,7 @@ test "lights that would come on in the repeated hour slide to its nearer end" {
 test "lights that have no other way out of it come on before solar midnight" {
   // Alaska's clocks go back from 02:00 to 01:00, which is when this barn's solar day begins.
   anchorage = "anchorage,61.22,-149.9,America/Anchorage,2027-11-06,23:30,23:30"
-  expect rows(flocks.read_entries(samples.header + anchorage)[0].flock(), 2) == [
+  expect rows(read_flock(anchorage), 2) == [
     "2027-11-06,0941,1745,8:04,23:30,2027-11-06,0200,2027-11-07,0130",
     "2027-11-07,0844,1642,7:58,23:30,2027-11-07,0159,2027-11-08,0029",
   ]
@@ -177,8 +177,8 @@ test "so it does for any flock, except on the days that the log warns of" (any_f
 }
 
 test "and in the odd cases: no room to slide, clocks with odd seconds, the calendar's ends" {
-  flock = flocks.read_entries(
-    samples.header + each(
+  flock = read_flock(
+    each(
       "troll,-72.01,2.53,Antarctica/Troll,2027-10-20,16,",
       "azores,37.74,-25.67,Atlantic/Azores,2027-10-20,24,24",
       "sunset in the repeated hour,43,140,America/Chicago,2027-10-20,10,",
@@ -186,7 +186,7 @@ test "and in the odd cases: no room to slide, clocks with odd seconds, the calen
       "first,1.87,-157.43,Pacific/Kiritimati,0000-01-02,24,24",
       "last,1.87,-157.43,Pacific/Kiritimati,9999-12-01,24,24",
     )
-  )[0].flock()
+  )
   expect_file_follows(schedule.plan(flock, 30), flock)
 }
 
@@ -215,7 +215,7 @@ test "a timer gets each day's off before the next day's on, wherever solar midni
     ("Australia/Lord_Howe", "2027-04-02"),
     ("Antarctica/Troll", "2027-10-29"),
   )
-  flock = flocks.read_entries("{samples.header}a,0,0,{clocks},{start},24,24")[0].flock()
+  flock = read_flock("a,0,0,{clocks},{start},24,24")
   latitude = each(-72.0, -33.0, 61.0)
   for longitude in -180..=180 {
     for length in 22 * 60..=24 * 60 by 10 {
@@ -239,15 +239,12 @@ test "a weekly timer's file has a row only where the times change" {
   ]
 }
 
-fn weekly_flock(row: Str) -> Flock {
-  on_weekly_timer(flocks.read_entries(samples.header + row)[0].flock())
-}
-
 test "its switches are empty while the lights stay off" {
-  expect rows(weekly_flock("Fen,52.20,0.10,Europe/London,2027-07-12,16:00,"), 28) == [
-    "2027-07-12,0452,2118,16:26,16:26,,,,,2027-07-22",
-    "2027-07-23,0506,2105,15:59,16:00,2027-07-23,0506,2027-07-23,2106,2027-08-08",
-  ]
+  expect rows(on_weekly_timer(read_flock("Fen,52.20,0.10,Europe/London,2027-07-12,16:00,")), 28)
+    == [
+      "2027-07-12,0452,2118,16:26,16:26,,,,,2027-07-22",
+      "2027-07-23,0506,2105,15:59,16:00,2027-07-23,0506,2027-07-23,2106,2027-08-08",
+    ]
 }
 
 test "and when they'd be on for no time at all" {
@@ -353,7 +350,7 @@ test "so it does in the awkward barns, whenever the season starts" {
 }
 
 test "and where the clocks are odd, or leave no room to slide" {
-  flock = weekly_flock(
+  flock = read_flock(
     each(
       "troll,-72.01,2.53,Antarctica/Troll,2027-10-20,22,22",
       "azores,37.74,-25.67,Atlantic/Azores,2027-10-20,24,24",
@@ -367,15 +364,13 @@ test "and where the clocks are odd, or leave no room to slide" {
       "last,1.87,-157.43,Pacific/Kiritimati,9999-12-01,24,24",
     )
   )
-  expect_set_timer_keeps_the_rules(flock, 30)
+  expect_set_timer_keeps_the_rules(on_weekly_timer(flock), 30)
 }
 
 // Returns each row's `on` and `off`, as in 0300-1900.
 fn switch_times(flock: Flock, days: Int) -> List<Text> {
   csv.rows(file_for(flock, days), ',')[1..].map(cells => "{cells[6]}-{cells[8]}")
 }
-
-fn listed_flock(row: Str) -> Flock { flocks.read_entries(samples.header + row)[0].flock() }
 
 test "off_by moves the lights earlier, to that time on the barn's clocks" {
   flock = with_off_by(Barn.madison.flock("2027-11-01", "16", current: "16"), "19:00")
@@ -417,7 +412,7 @@ test "or just to the nearer end, if the day is late anyway" {
 }
 
 test "the file has the very time of off_by, even on clocks with odd seconds" {
-  flock = listed_flock("monrovia,6.3,-10.8,Africa/Monrovia,1972-01-01,16,16")
+  flock = read_flock("monrovia,6.3,-10.8,Africa/Monrovia,1972-01-01,16,16")
   expect switch_times(with_off_by(flock, "19:00"), 14).all(times => times.ends_with("-1900"))
 }
 
@@ -450,12 +445,12 @@ test "when the clocks change, the days on each side have their own latest sunset
 }
 
 test "lights that stay off aren't moved" {
-  flock = listed_flock("Fen,52.20,0.10,Europe/London,2027-07-12,16:00,")
+  flock = read_flock("Fen,52.20,0.10,Europe/London,2027-07-12,16:00,")
   expect weekly_times(flock, "19:00", 11) == ["-"]
 }
 
 test "the polar night has no sunset to stop the lights, even before solar noon, here at 13:27" {
-  flock = listed_flock("utqiagvik,71.29,-156.79,America/Anchorage,2027-12-15,8,8")
+  flock = read_flock("utqiagvik,71.29,-156.79,America/Anchorage,2027-12-15,8,8")
   expect switch_times(with_off_by(flock, "12:30"), 2) == ["0430-1230", "0430-1230"]
   expect weekly_times(flock, "12:30", 14) == ["0430-1230"]
   expect weekly_times(Flock { ..flock, goal: Goal { target: 0 } }, "12:30", 14) == ["-"]
@@ -463,7 +458,7 @@ test "the polar night has no sunset to stop the lights, even before solar noon, 
 
 test "nor do they go back to noon to get out of a repeated hour" {
   // Solar noon is at 12:35, and the lights would have come on just after the clocks went back.
-  flock = listed_flock("thule,76.53,-68.7,America/Thule,2027-11-06,10:55,10:55")
+  flock = read_flock("thule,76.53,-68.7,America/Thule,2027-11-06,10:55,10:55")
   expect switch_times(with_off_by(flock, "12:00"), 3) == ["0135-1230", "0159-1154", "0105-1200"]
 }
 
@@ -497,7 +492,7 @@ test "and for clocks that change beside off_by, or just as the moved lights come
   off_by = each("18:30", "19:30", "23:15", "23:59")
   for length in 16 * 60..=24 * 60 by 20 {
     lit = minutes.format_length(length)
-    flock = with_off_by(listed_flock("a,{cells},{lit},{lit}"), off_by)
+    flock = with_off_by(read_flock("a,{cells},{lit},{lit}"), off_by)
     expect_either_timer_keeps_the_rules(flock, 10)
     expect_switches_in_order(flock, 10)
   }
