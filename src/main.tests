@@ -8,7 +8,10 @@ import ./goal { Goal }
 import ./keeper { Bedtime }
 import ./minutes
 import ./repeated_hour { switches_at_repeated_time }
-import ./samples { AnyFlock, Barn, Change, ChangingBarn, header, list_of, read_flocks, with_cell }
+import ./samples {
+  AnyFlock, AwkwardBarn, Barn, Change, awkward_barns, barns_whose_clocks_change, extended, header,
+  list_of, read_flocks, with_cell,
+}
 
 // Runs a test's commands on a machine whose flocks.csv has these rows.
 fn with_flocks(rows: Str, scene: fn()) {
@@ -134,7 +137,7 @@ test "the log's stretches are those in the saved files" (few: FewFlocks, days: U
 }
 
 test "also where a season starts or ends in one, has several, or has one of a day" with scenarios {
-  var rows = "azores,37.74,-25.67,Atlantic/Azores,2027-10-31,24,24\n"
+  var rows = Barn.azores.row("2027-10-31", "24", "24")
   for latitude in ["-90", "-77.8", "65.7", "65.73", "67.39", "67.4", "78.2", "89.9"] {
     for month in ["01", "06", "12"] {
       rows.add("at {latitude} in {month},{latitude},15,Europe/Oslo,2027-{month}-15,23:30,\n")
@@ -190,7 +193,7 @@ test "a flock whose longitude has the wrong sign is planned, with a warning" wit
 }
 
 test "it warns when lights that are on all day can't avoid a repeated time" with scenarios {
-  with_flocks("azores,37.74,-25.67,Atlantic/Azores,2027-10-31,24,24\n", () => {
+  with_flocks(Barn.azores.row("2027-10-31", "24", "24"), () => {
     run = run_command("flocks.csv out --days 2")
     expect (run.exit_code, run.stdout) == (0, "planned 1 of 1 flock\n")
     expect lines_of("azores", run.stderr)[0]
@@ -200,11 +203,11 @@ test "it warns when lights that are on all day can't avoid a repeated time" with
 }
 
 test "among many flocks, each logs just the lines that it would alone" with scenarios {
-  rows = Barn.all.map(barn => barn.row("2027-09-01", if barn is :otago { "?" } else { "16" }))
+  rows = awkward_barns.map(barn => barn.row("2027-09-01", if barn is :otago { "?" } else { "16" }))
   with_flocks(rows.join(""), () => {
     log = run_command("flocks.csv out").stderr
-    expect Barn.all.sum(barn => lines_of(barn.name, log).size) == log.lines().size
-    for i, barn in Barn.all {
+    expect awkward_barns.sum(barn => lines_of(barn.name, log).size) == log.lines().size
+    for i, barn in awkward_barns {
       write_file("alone.csv", header + "\n".repeat(i) + rows[i])
       alone = lines_of(barn.name, run_command("alone.csv out").stderr)
       expect not alone.is_empty()
@@ -609,7 +612,7 @@ test "it still describes the days that have no row" with scenarios {
 }
 
 test "its count and its warnings are those of the saved file" (
-  barn: Barn,
+  barn: AwkwardBarn,
   days_later: u16,
   target: minutes.Length,
   days: UpToTwoYears,
@@ -746,14 +749,17 @@ test "the log warns of just the late rows in the saved file" (
 }
 
 test "even where the clocks repeat or skip off_by, or have odd seconds" with scenarios {
-  cells = each(
-    "30.04,31.24,Africa/Cairo,2027-01-01",
-    "64.18,-51.72,America/Nuuk,2027-01-01",
-    "6.3,-10.8,Africa/Monrovia,1971-06-01",
-    "-13.83,-171.77,Pacific/Apia,2011-06-01",
+  (barn, start) = each(
+    (Barn.cairo, "2027-01-01"),
+    (Barn.nuuk, "2027-01-01"),
+    (Barn.monrovia, "1971-06-01"),
+    (Barn.samoa, "2011-06-01"),
   )
   length = each("20", "22:30", "23:45", "24")
-  expect_late_rows_are_logged("barn,{cells},{length},{length}", each(23 * 60, 23 * 60 + 45))
+  expect_late_rows_are_logged(
+    "barn,{barn.cells},{start},{length},{length}",
+    each(23 * 60, 23 * 60 + 45),
+  )
 }
 
 const clock_change_message = "warn: the clocks change while the lights are on"
@@ -829,7 +835,7 @@ test "a timer that knows only the time of day, set as README.md says, gives each
 }
 
 test "however long the day is, and with nobody up as the clocks change" with scenarios {
-  barn = each(ChangingBarn.all)
+  barn = each(barns_whose_clocks_change)
   change = barn.clock_change(each(Change.all))
   var rows = ""
   for length in [0, 10 * 60, 16 * 60, 19 * 60] + List.filled_by(13, i => 21 * 60 + 15 * i) {
@@ -847,15 +853,15 @@ test "however long the day is, and with nobody up as the clocks change" with sce
 
 test "and where the clocks are odd, or the lights stop, start or move a long way" with scenarios {
   row = each(
-    "samoa,-13.83,-171.77,Pacific/Apia,2011-12-20,24,24,weekly,",
-    "monrovia,6.3,-10.8,Africa/Monrovia,1971-12-20,24,24,weekly,",
-    "two days with one date,43,85,America/Chicago,2027-10-20,16,,weekly,",
-    "a date with no day,43,85,America/Chicago,2028-03-01,16,16,weekly,",
-    "the first row has the warning,43.07,-89.4,America/Chicago,2028-03-12,23,23,weekly,",
-    "beside the midnight sun,69.65,18.96,Europe/Oslo,2027-01-01,23:50,23,weekly,",
-    "beside the pole,89.9,-25,Europe/Ulyanovsk,2034-03-27,15:18,15:18,weekly,13:07",
+    extended(Barn.samoa.row("2011-12-20", "24", "24"), "weekly,"),
+    extended(Barn.monrovia.row("1971-12-20", "24", "24"), "weekly,"),
+    extended(Barn.noon_at_midnight.row("2027-10-20", "16"), "weekly,"),  // Two days have one date.
+    extended(Barn.noon_at_midnight.row("2028-03-01", "16", "16"), "weekly,"),  // A date has no day.
+    extended(Barn.madison.row("2028-03-12", "23", "23"), "weekly,"),  // The first row is warned of.
+    extended(Barn.tromso.row("2027-01-01", "23:50", "23"), "weekly,"),
+    "beside the pole,89.9,-25,Europe/Ulyanovsk,2034-03-27,15:18,15:18,weekly,13:07\n",
   )
-  _ = expect_hand_set_timers_work("{row}\n", 366, bedtime: each(12, 24))
+  _ = expect_hand_set_timers_work(row, 366, bedtime: each(12, 24))
 }
 
 const short_current_warning = "warn: the current lighting is shorter than the daylight, so check it"

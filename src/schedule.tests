@@ -5,7 +5,10 @@ import ./goal { Goal }
 import ./minutes
 import ./off_by { goes_off_late }
 import ./repeated_hour { switches_at_repeated_time }
-import ./samples { AnyFlock, Barn, ChangingBarn, on_weekly_timer, read_flock, with_off_by }
+import ./samples {
+  AnyFlock, AwkwardBarn, Barn, awkward_barns, barns_whose_clocks_change, on_weekly_timer,
+  read_flock, with_off_by,
+}
 import ./sun { Span }
 
 test "the season begins on the start date, on either side of the date line" {
@@ -46,7 +49,7 @@ fn expect_no_day_shrinks(flock: Flock) {
 }
 
 test "the day never shrinks below the target, and in the end reaches it" (
-  barn: Barn,
+  barn: AwkwardBarn,
   days_later: u16,
   goal: Goal,
 ) {
@@ -135,8 +138,7 @@ test "a weekly timer's switch is moved out of a repeated hour for that day alone
 }
 
 test "lights that stay off have no switch in a repeated hour, even if the sun rises in it" {
-  row = "troll,-72.01,2.53,Antarctica/Troll,2027-10-31,16,"
-  flock = read_flock(row)
+  flock = Barn.troll.flock("2027-10-31", "16")
   expect switches_at_repeated_time(plan(flock, 1)[0], flock.zone)
   expect not switches_at_repeated_time(plan(on_weekly_timer(flock), 1)[0], flock.zone)
 }
@@ -239,30 +241,30 @@ test "off_by moves any flock's lights as the model does" (
 
 test "and the awkward barns' lights, as their clocks change" {
   length = each("14", "21")
-  flock = each(Barn.all).flock(each("2027-03-10", "2027-10-01"), length, current: length)
+  flock = each(awkward_barns).flock(each("2027-03-10", "2027-10-01"), length, current: length)
   timed = Flock { ..flock, timer: each(Timer.all) }
   expect_plan_matches_model(with_off_by(timed, each("12:00", "18:00", "23:30")), 45)
 }
 
 test "and where the clocks repeat or skip off_by, skip a date, or have odd seconds" {
-  cells = each(
-    "30.04,31.24,Africa/Cairo,2027-10-25",
-    "64.18,-51.72,America/Nuuk,2027-03-24",
-    "-13.83,-171.77,Pacific/Apia,2011-12-26",
-    "6.3,-10.8,Africa/Monrovia,1972-01-03",
-    "71.29,-156.79,America/Anchorage,2027-11-15",
+  (barn, start) = each(
+    (Barn.cairo, "2027-10-25"),
+    (Barn.nuuk, "2027-03-24"),
+    (Barn.samoa, "2011-12-26"),
+    (Barn.monrovia, "1972-01-03"),
+    (Barn.utqiagvik, "2027-11-15"),
   )
   length = each("16", "22", "23:15", "24")
-  flock = read_flock("a,{cells},{length},{length}")
+  flock = barn.flock(start, length, current: length)
   timed = Flock { ..flock, timer: each(Timer.all) }
   expect_plan_matches_model(with_off_by(timed, each("12:00", "22:59", "23:00", "23:45")), 10)
 }
 
 test "and where off_by has the lights come on, or go off, around a repeated hour" {
-  barn = each(ChangingBarn.all)
+  barn = each(barns_whose_clocks_change)
   change = barn.clock_change(:back)
-  row = "a,{barn.cells},{time.date(change - 48h)},16,16"
-  flock = Flock { ..read_flock(row), timer: each(Timer.all) }
+  start = time.date(change - 48h)
+  flock = Flock { ..barn.flock("{start}", "16", current: "16"), timer: each(Timer.all) }
   for length in 10 * 60..=24 * 60 by 35 {
     for off_by in 12 * 60..24 * 60 by 25 {
       goal = Goal { target: length, current: length }

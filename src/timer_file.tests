@@ -1,6 +1,8 @@
 import ./flocks { Flock }
 import ./goal { Goal }
-import ./samples { AnyFlock, Barn, on_weekly_timer, read_flock, with_off_by }
+import ./samples {
+  AnyFlock, AwkwardBarn, Barn, awkward_barns, on_weekly_timer, read_flock, with_off_by,
+}
 import ./schedule
 import ./sun
 
@@ -40,8 +42,7 @@ test "under the midnight sun each day ends as the next begins" {
 }
 
 test "a date that the zone skipped has no row" {
-  samoa = "samoa,-13.83,-171.77,Pacific/Apia,2011-12-29,16,"
-  flock = read_flock(samoa)
+  flock = Barn.samoa.flock("2011-12-29", "16")
   expect rows(flock, 2).map(row => "{row[..10]}") == ["2011-12-29", "2011-12-31"]
 }
 
@@ -55,8 +56,7 @@ test "lights that would come on in the repeated hour slide to its nearer end" {
 
 test "lights that have no other way out of it come on before solar midnight" {
   // Alaska's clocks go back from 02:00 to 01:00, which is when this barn's solar day begins.
-  anchorage = "anchorage,61.22,-149.9,America/Anchorage,2027-11-06,23:30,23:30"
-  expect rows(read_flock(anchorage), 2) == [
+  expect rows(Barn.anchorage.flock("2027-11-06", "23:30", current: "23:30"), 2) == [
     "2027-11-06,0941,1745,8:04,23:30,2027-11-06,0200,2027-11-07,0130",
     "2027-11-07,0844,1642,7:58,23:30,2027-11-07,0159,2027-11-08,0029",
   ]
@@ -160,7 +160,7 @@ type UpTo23Hours = Int where 1 <= it <= 23 * 60
 // Lights that are on for longer may have no room to avoid a repeated time. main.tests has that
 // case.
 test "a timer that follows the file switches at the planned moments" (
-  barn: Barn,
+  barn: AwkwardBarn,
   target: UpTo23Hours,
 ) {
   length = minutes.format_length(target)
@@ -179,12 +179,12 @@ test "so it does for any flock, except on the days that the log warns of" (any_f
 test "and in the odd cases: no room to slide, clocks with odd seconds, the calendar's ends" {
   flock = read_flock(
     each(
-      "troll,-72.01,2.53,Antarctica/Troll,2027-10-20,16,",
-      "azores,37.74,-25.67,Atlantic/Azores,2027-10-20,24,24",
-      "sunset in the repeated hour,43,140,America/Chicago,2027-10-20,10,",
-      "monrovia,6.3,-10.8,Africa/Monrovia,1971-12-20,16,",
-      "first,1.87,-157.43,Pacific/Kiritimati,0000-01-02,24,24",
-      "last,1.87,-157.43,Pacific/Kiritimati,9999-12-01,24,24",
+      Barn.troll.row("2027-10-20", "16"),
+      Barn.azores.row("2027-10-20", "24", "24"),
+      Barn.sunset_at_night.row("2027-10-20", "10"),  // Sunset in the repeated hour.
+      Barn.monrovia.row("1971-12-20", "16"),
+      Barn.kiritimati.row("0000-01-02", "24", "24"),
+      Barn.kiritimati.row("9999-12-01", "24", "24"),
     )
   )
   expect_file_follows(schedule.plan(flock, 30), flock)
@@ -240,11 +240,10 @@ test "a weekly timer's file has a row only where the times change" {
 }
 
 test "its switches are empty while the lights stay off" {
-  expect rows(on_weekly_timer(read_flock("Fen,52.20,0.10,Europe/London,2027-07-12,16:00,")), 28)
-    == [
-      "2027-07-12,0452,2118,16:26,16:26,,,,,2027-07-22",
-      "2027-07-23,0506,2105,15:59,16:00,2027-07-23,0506,2027-07-23,2106,2027-08-08",
-    ]
+  expect rows(on_weekly_timer(Barn.fen.flock("2027-07-12", "16:00")), 28) == [
+    "2027-07-12,0452,2118,16:26,16:26,,,,,2027-07-22",
+    "2027-07-23,0506,2105,15:59,16:00,2027-07-23,0506,2027-07-23,2106,2027-08-08",
+  ]
 }
 
 test "and when they'd be on for no time at all" {
@@ -345,23 +344,23 @@ test "a weekly timer that's set by the file keeps the rules on every day" (any_f
 test "so it does in the awkward barns, whenever the season starts" {
   start = "2027-{each(1..=12).zero_pad(2)}-11"
   (target, current) = each(("16", ""), ("14", "18"), ("24", "23"))
-  flock = each(Barn.all).flock(start, target, current)
+  flock = each(awkward_barns).flock(start, target, current)
   expect_set_timer_keeps_the_rules(on_weekly_timer(flock), 365)
 }
 
 test "and where the clocks are odd, or leave no room to slide" {
   flock = read_flock(
     each(
-      "troll,-72.01,2.53,Antarctica/Troll,2027-10-20,22,22",
-      "azores,37.74,-25.67,Atlantic/Azores,2027-10-20,24,24",
-      "anchorage,61.22,-149.9,America/Anchorage,2027-10-20,23:30,23:30",
-      "sunset in the repeated hour,43,140,America/Chicago,2027-10-20,10,",
-      "two days with one date,43,85,America/Chicago,2027-10-20,16,",
-      "a date with no day,43,85,America/Chicago,2028-03-01,16,16",
-      "monrovia,6.3,-10.8,Africa/Monrovia,1971-12-20,16,",
-      "samoa,-13.83,-171.77,Pacific/Apia,2011-12-20,16,16",
-      "first,1.87,-157.43,Pacific/Kiritimati,0000-01-02,24,24",
-      "last,1.87,-157.43,Pacific/Kiritimati,9999-12-01,24,24",
+      Barn.troll.row("2027-10-20", "22", "22"),
+      Barn.azores.row("2027-10-20", "24", "24"),
+      Barn.anchorage.row("2027-10-20", "23:30", "23:30"),
+      Barn.sunset_at_night.row("2027-10-20", "10"),         // Sunset in the repeated hour.
+      Barn.noon_at_midnight.row("2027-10-20", "16"),        // Two days with one date.
+      Barn.noon_at_midnight.row("2028-03-01", "16", "16"),  // A date with no day.
+      Barn.monrovia.row("1971-12-20", "16"),
+      Barn.samoa.row("2011-12-20", "16", "16"),
+      Barn.kiritimati.row("0000-01-02", "24", "24"),
+      Barn.kiritimati.row("9999-12-01", "24", "24"),
     )
   )
   expect_set_timer_keeps_the_rules(on_weekly_timer(flock), 30)
@@ -412,7 +411,7 @@ test "or just to the nearer end, if the day is late anyway" {
 }
 
 test "the file has the very time of off_by, even on clocks with odd seconds" {
-  flock = read_flock("monrovia,6.3,-10.8,Africa/Monrovia,1972-01-01,16,16")
+  flock = Barn.monrovia.flock("1972-01-01", "16", "16")
   expect switch_times(with_off_by(flock, "19:00"), 14).all(times => times.ends_with("-1900"))
 }
 
@@ -445,12 +444,12 @@ test "when the clocks change, the days on each side have their own latest sunset
 }
 
 test "lights that stay off aren't moved" {
-  flock = read_flock("Fen,52.20,0.10,Europe/London,2027-07-12,16:00,")
+  flock = Barn.fen.flock("2027-07-12", "16:00")
   expect weekly_times(flock, "19:00", 11) == ["-"]
 }
 
 test "the polar night has no sunset to stop the lights, even before solar noon, here at 13:27" {
-  flock = read_flock("utqiagvik,71.29,-156.79,America/Anchorage,2027-12-15,8,8")
+  flock = Barn.utqiagvik.flock("2027-12-15", "8", "8")
   expect switch_times(with_off_by(flock, "12:30"), 2) == ["0430-1230", "0430-1230"]
   expect weekly_times(flock, "12:30", 14) == ["0430-1230"]
   expect weekly_times(Flock { ..flock, goal: Goal { target: 0 } }, "12:30", 14) == ["-"]
@@ -458,7 +457,7 @@ test "the polar night has no sunset to stop the lights, even before solar noon, 
 
 test "nor do they go back to noon to get out of a repeated hour" {
   // Solar noon is at 12:35, and the lights would have come on just after the clocks went back.
-  flock = read_flock("thule,76.53,-68.7,America/Thule,2027-11-06,10:55,10:55")
+  flock = Barn.thule.flock("2027-11-06", "10:55", "10:55")
   expect switch_times(with_off_by(flock, "12:00"), 3) == ["0135-1230", "0159-1154", "0105-1200"]
 }
 
@@ -476,23 +475,23 @@ test "with off_by, either timer keeps the rules, and is late only on days that t
 
 test "that goes for the awkward barns too" {
   (target, current) = each(("16", ""), ("17", "18"), ("24", "22"))
-  flock = each(Barn.all).flock("2027-{each("01", "08")}-11", target, current)
+  flock = each(awkward_barns).flock("2027-{each("01", "08")}-11", target, current)
   expect_either_timer_keeps_the_rules(with_off_by(flock, each("12:00", "18:45", "23:30")), 365)
 }
 
 test "and for clocks that change beside off_by, or just as the moved lights come on" {
-  cells = each(
-    "30.04,31.24,Africa/Cairo,2027-10-25",
-    "64.18,-51.72,America/Nuuk,2027-03-24",
-    "64.18,-51.72,America/Nuuk,2027-10-27",
-    "61.22,-149.9,America/Anchorage,2027-11-03",
-    "43.07,-89.4,America/Chicago,2027-03-10",
-    "-72.01,2.53,Antarctica/Troll,2027-10-27",
+  (barn, start) = each(
+    (Barn.cairo, "2027-10-25"),
+    (Barn.nuuk, "2027-03-24"),
+    (Barn.nuuk, "2027-10-27"),
+    (Barn.anchorage, "2027-11-03"),
+    (Barn.madison, "2027-03-10"),
+    (Barn.troll, "2027-10-27"),
   )
   off_by = each("18:30", "19:30", "23:15", "23:59")
   for length in 16 * 60..=24 * 60 by 20 {
     lit = minutes.format_length(length)
-    flock = with_off_by(read_flock("a,{cells},{lit},{lit}"), off_by)
+    flock = with_off_by(barn.flock(start, lit, current: lit), off_by)
     expect_either_timer_keeps_the_rules(flock, 10)
     expect_switches_in_order(flock, 10)
   }
