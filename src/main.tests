@@ -13,9 +13,14 @@ import ./samples {
   list_of, read_flocks, with_cell,
 }
 
-// Runs a test's commands on a machine whose flocks.csv has these rows.
-fn with_flocks(rows: Str, scene: fn()) {
-  scenarios.run(main, autostart: false, files: [("flocks.csv", header + rows)], scene)
+// Runs a test's commands on a machine whose flocks.csv is this list.
+fn with_list(list: [u8], scene: fn()) {
+  scenarios.run(main, autostart: false, files: [("flocks.csv", list)], scene)
+}
+
+// The same, for a list that has the usual header, any more columns, and these rows.
+fn with_flocks(rows: Str, more_columns: Str = "", scene: fn()) {
+  with_list(list_of(rows, more_columns), scene)
 }
 
 // Returns one flock's lines, without their tag. Only these have a fixed order, since flocks are
@@ -250,16 +255,11 @@ test "nor does a row that leaves off its last comma, or has a stray quote" with 
 }
 
 test "nor does a letter that isn't UTF-8, which matters only in a cell that's used" with scenarios {
-  with_flocks("", () => {
-    o_slash: List<u8> = [0xf8]  // ø in Latin-1.
-    rest = ",59.9,10.7,Europe/Oslo,2027-09-01,16,,"
-    write_file("flocks.csv", concat([
-      "{header.trim()},owner\nH",
-      o_slash,
-      "ns{rest}Ann\nb{rest}Bj",
-      o_slash,
-      "\nc{rest}Cy\n",
-    ]))
+  o_slash: List<u8> = [0xf8]  // ø in Latin-1.
+  rest = ",59.9,10.7,Europe/Oslo,2027-09-01,16,,"
+  list =
+    concat([list_of("H", "owner"), o_slash, "ns{rest}Ann\nb{rest}Bj", o_slash, "\nc{rest}Cy\n"])
+  with_list(list, () => {
     run = run_command("flocks.csv out")
     expect run.stdout == "planned 2 of 3 flocks\n"
     expect lines_of("H\u{fffd}ns", run.stderr)
@@ -343,7 +343,6 @@ test "two runs that save one flock at once leave the whole schedule of either" w
   })
 }
 
-const header_with_notes = "{header.trim()},notes\n"
 const details = ",43,-89,America/Chicago,2027-09-01,16:00,,"  // All that's between name and note.
 
 fn several_lines_warning(line: Int, last_line: Int) -> Text {
@@ -354,9 +353,8 @@ fn several_lines_warning(line: Int, last_line: Int) -> Text {
 fn warnings(log: Str) -> List<Str> { log.lines().filter(line => line.starts_with("warn: ")) }
 
 test "it warns of a row whose note may hide a flock" with scenarios {
-  with_flocks("", () => {
-    rows = "North{details}\"old barn\nSouth{details}vent, 12\"\nWest{details}\n"
-    write_file("flocks.csv", header_with_notes + rows)
+  rows = "North{details}\"old barn\nSouth{details}vent, 12\"\nWest{details}\n"
+  with_flocks(rows, "notes", () => {
     run = run_command("flocks.csv out --days 2")
     expect (run.exit_code, run.stdout) == (0, "planned 2 of 2 flocks\n")
     expect warnings(run.stderr) == ["{several_lines_warning(2, 3)} flock=\"North\""]
@@ -365,12 +363,11 @@ test "it warns of a row whose note may hide a flock" with scenarios {
 
 test "and of any other row that takes several lines, whether it's planned or refused"
     with scenarios {
-  with_flocks("", () => {
-    rows = "North{details}\"one line, quoted\"\n"
-      + "South{details}\"new roof\n\ncall first\"\n"
-      + "East{details.replace("43", "93")}\"old barn\nby the creek\"\n"
-      + "West{details}\n"
-    write_file("flocks.csv", (header_with_notes + rows).replace("\n", each("\n", "\r\n")))
+  rows = "North{details}\"one line, quoted\"\n"
+    + "South{details}\"new roof\n\ncall first\"\n"
+    + "East{details.replace("43", "93")}\"old barn\nby the creek\"\n"
+    + "West{details}\n"
+  with_list(list_of(rows, "notes").replace("\n", each("\n", "\r\n")), () => {
     run = run_command("flocks.csv out --days 2")
     expect (run.exit_code, run.stdout) == (1, "planned 3 of 4 flocks\n")
     expect warnings(run.stderr).size == 2
@@ -385,9 +382,8 @@ test "and of any other row that takes several lines, whether it's planned or ref
 }
 
 test "but not of an empty one, above the header or below it" with scenarios {
-  with_flocks("", () => {
-    empty = each("\n,,,,,,,\n", ",,,,,,,\"\n\"\n")
-    write_file("flocks.csv", "{empty}{header.trim()},\"notes, if any\"\n{empty}West{details}\n")
+  empty = each("\n,,,,,,,\n", ",,,,,,,\"\n\"\n")
+  with_list(empty + list_of("{empty}West{details}\n", "\"notes, if any\""), () => {
     run = run_command("flocks.csv out --days 2")
     expect (run.exit_code, run.stdout) == (0, "planned 1 of 1 flock\n")
     expect warnings(run.stderr).is_empty()
@@ -396,9 +392,8 @@ test "but not of an empty one, above the header or below it" with scenarios {
 
 test "a header that runs over several lines stops the run before it writes anything"
     with scenarios {
-  with_flocks("", () => {
-    rows = "North{details}\nSouth{details}vent 12\"\nWest{details}\n"
-    write_file("flocks.csv", "{header.trim()},\"notes\n{rows}")
+  rows = "North{details}\nSouth{details}vent 12\"\nWest{details}\n"
+  with_flocks(rows, "\"notes", () => {
     expect run_command("flocks.csv out --days 2") == refusal("the header runs over several lines")
     expect not main_host().edit_disk(disk => disk.is_folder("out"))
   })
@@ -472,18 +467,16 @@ fn expect_every_line_is_accounted_for(list_text: Str, log: Str) {
 
 test "whatever the notes, the log accounts for every line that isn't empty" (list: NotedList)
     with scenarios {
-  with_flocks("", () => {
-    text = list.text("notes")
-    write_file("flocks.csv", text)
+  text = list.text("notes")
+  with_list(text, () => {
     expect_every_line_is_accounted_for(text, run_command("flocks.csv out --days 1").stderr)
   })
 }
 
 test "whatever their heading, it does so or the run stops" (list: NotedList, heading: Note)
     with scenarios {
-  with_flocks("", () => {
-    text = list.text(heading.cell)
-    write_file("flocks.csv", text)
+  text = list.text(heading.cell)
+  with_list(text, () => {
     run = run_command("flocks.csv out --days 1")
     if run.exit_code != 2 { expect_every_line_is_accounted_for(text, run.stderr) }
     expect (run.exit_code != 2) == (heading is :plain | :quoted)
@@ -530,14 +523,12 @@ test "a timer that stays on standard time can still be listed" with scenarios {
   })
 }
 
-const header_with_timer = "{header.trim()},timer\n"
-
 test "a list may mix timers, and a daily flock gets what it would without the column"
     with scenarios {
   rest = ",43,-89,America/Chicago,2027-09-01,16:00,"
   with_flocks("North{rest}\nEast{rest}\n", () => {
     rows = "North{rest},\nSouth{rest},monthly\nEast{rest},DAILY\nWest{rest}, weekly \n"
-    write_file("mixed.csv", header_with_timer + rows)
+    write_file("mixed.csv", list_of(rows, "timer"))
     run = run_command("mixed.csv out --days 14")
     expect (run.exit_code, run.stdout) == (1, "planned 3 of 4 flocks\n")
     expect lines_of("South", run.stderr)
@@ -555,55 +546,44 @@ test "a list may mix timers, and a daily flock gets what it would without the co
 }
 
 test "two columns for the timer stop the run" with scenarios {
-  with_flocks("", () => {
-    row = "North,43,-89,America/Chicago,2027-09-01,16:00,,weekly,daily\n"
-    write_file("flocks.csv", "{header.trim()},timer,Timer\n{row}")
+  row = "North,43,-89,America/Chicago,2027-09-01,16:00,,weekly,daily\n"
+  with_flocks(row, "timer,Timer", () => {
     expect run_command("flocks.csv out --days 14") == refusal("two columns are called timer")
   })
 }
 
-// Plans one flock for a weekly timer, and expects these lines in the log.
-fn expect_weekly_log(name: Str, cells: Str, days: Int, expected: [Str]) {
-  with_flocks("", () => {
-    write_file("flocks.csv", "{header_with_timer}{name},{cells},weekly\n")
-    run = run_command("flocks.csv out --days {days}")
-    expect (run.exit_code, run.stdout) == (0, "planned 1 of 1 flock\n")
-    expect lines_of(name, run.stderr).join("\n") == expected.join("\n")
-  })
-}
-
 test "a weekly flock's log counts its settings, and warns of those in midweek" with scenarios {
-  cells = "43.07,-89.40,America/Chicago,2027-09-01,16:00,"
-  expect_weekly_log("Hill Barn", cells, 365, [
+  row = Barn.madison.row("2027-09-01", "16")
+  expect_log(row, timer: "weekly", days: 365, lines: [
     `info: hit the weekly limit from="2027-09-01" to="2027-11-09" days=70`,
     `warn: the timer needs setting in midweek date="2027-11-07"`,
     `warn: the timer needs setting in midweek date="2028-03-12"`,
     `info: planned days=365 settings=14 target_reached="2027-11-10"`,
   ])
-  expect_weekly_log("Hill Barn", cells, 10, [
+  expect_log(row, timer: "weekly", days: 10, lines: [
     `info: hit the weekly limit from="2027-09-01" to="2027-09-10" days=10`,
     `info: planned days=10 settings=2 target_reached=never`,
   ])
 }
 
 test "that includes lights that come back on, and a change of the clocks" with scenarios {
-  expect_weekly_log("Fen", "52.20,0.10,Europe/London,2027-07-12,16:00,", 28, [
+  expect_log(Barn.fen.row("2027-07-12", "16"), timer: "weekly", days: 28, lines: [
     `warn: the timer needs setting in midweek date="2027-07-23"`,
     `info: planned days=28 settings=2 target_reached="2027-07-12"`,
   ])
-  expect_weekly_log("Lit", "43.07,-89.40,America/Chicago,2027-11-01,16:00,16:00", 28, [
+  expect_log(Barn.madison.row("2027-11-01", "16", "16"), timer: "weekly", days: 28, lines: [
     `warn: the timer needs setting in midweek date="2027-11-07"`,
     `info: planned days=28 settings=2 target_reached="2027-11-01"`,
   ])
 }
 
 test "it still describes the days that have no row" with scenarios {
-  expect_weekly_log("Fjord Farm", "69.65,18.96,Europe/Oslo,2027-12-01,16:00,15:00", 35, [
+  expect_log(Barn.tromso.row("2027-12-01", "16", "15"), timer: "weekly", days: 35, lines: [
     `info: hit the weekly limit from="2027-12-01" to="2027-12-21" days=21`,
     `warn: no sunrise: polar night from="2027-12-01" to="2028-01-04" days=35`,
     `info: planned days=35 settings=4 target_reached="2027-12-22"`,
   ])
-  expect_weekly_log("Fen", "52.20,0.10,Europe/London,2027-01-12,16:00,", 365, [
+  expect_log(Barn.fen.row("2027-01-12", "16"), timer: "weekly", days: 365, lines: [
     `info: hit the weekly limit from="2027-01-12" to="2027-05-20" days=129`,
     `warn: the timer needs setting in midweek date="2027-07-23"`,
     `warn: the timer needs setting in midweek date="2027-10-31"`,
@@ -618,9 +598,8 @@ test "its count and its warnings are those of the saved file" (
   days: UpToTwoYears,
 ) with scenarios {
   start = time.Date.from_day_number(10_000 + Int(days_later))
-  with_flocks("", () => {
-    row = barn.row("{start}", minutes.format_length(target))
-    write_file("flocks.csv", "{header_with_timer}{row.trim()},weekly\n")
+  row = barn.row("{start}", minutes.format_length(target))
+  with_flocks(extended(row, "weekly"), "timer", () => {
     log = lines_of(barn.name, run_command("flocks.csv out --days {days}").stderr)
     file = read_file("out/{barn.name}.csv") else panic("it was planned")
     dates =
@@ -632,16 +611,13 @@ test "its count and its warnings are those of the saved file" (
   })
 }
 
-const header_with_off_by = "{header.trim()},off_by\n"
-
 test "a mistake in off_by refuses just that flock" with scenarios {
   cells = ["", "23:59", " 19 ", "7:00", "11:59", "24:00", "1900", "dusk"]
   rows = List.filled_by(cells.size, i => {
     "barn-{i},43.07,-89.40,America/Chicago,2027-12-01,16:00,16:00,{cells[i]}\n"
   })
 
-  with_flocks("", () => {
-    write_file("flocks.csv", header_with_off_by + rows.join(""))
+  with_flocks(rows.join(""), "off_by", () => {
     run = run_command("flocks.csv out --days 7")
     expect (run.exit_code, run.stdout) == (1, "planned 3 of 8 flocks\n")
     for i in 3..8 {
@@ -654,21 +630,18 @@ test "a mistake in off_by refuses just that flock" with scenarios {
 }
 
 test "two columns for off_by stop the run" with scenarios {
-  with_flocks("", () => {
-    row = "Hill Barn,43.07,-89.40,America/Chicago,2027-11-01,16:00,16:00,19:00,20:00\n"
-    write_file("flocks.csv", "{header.trim()},off_by,{each("OFF_BY", "Off By")}\n{row}")
+  row = "Hill Barn,43.07,-89.40,America/Chicago,2027-11-01,16:00,16:00,19:00,20:00\n"
+  with_flocks(row, "off_by,{each("OFF_BY", "Off By")}", () => {
     expect run_command("flocks.csv out --days 7") == refusal("two columns are called off_by")
   })
 }
 
-// Plans one flock, whose last two cells are its timer and off_by, and expects these lines in the
-// log.
-fn expect_off_by_log(cells: Str, days: Int, expected: [Text]) {
-  with_flocks("", () => {
-    write_file("flocks.csv", "{header.trim()},timer,off_by\nbarn,{cells}\n")
+// Plans one flock for this many days, and expects just these lines in the log.
+fn expect_log(row: Str, timer: Str = "", off_by: Str = "", days: Int, lines: [Text]) {
+  with_flocks(extended(row, "{timer},{off_by}"), "timer,off_by", () => {
     run = run_command("flocks.csv out --days {days}")
     expect (run.exit_code, run.stdout) == (0, "planned 1 of 1 flock\n")
-    expect lines_of("barn", run.stderr).join("\n") == expected.join("\n")
+    expect lines_of(row.cut(',').0, run.stderr).join("\n") == lines.join("\n")
   })
 }
 
@@ -682,40 +655,56 @@ const madison = Barn.madison.cells
 
 test "lights that are off in time get no warning, and the settings are the moved ones"
     with scenarios {
-  expect_off_by_log("{madison},2027-11-01,16:00,16:00,,19:00", 28, [
+  expect_log(Barn.madison.row("2027-11-01", "16", "16"), off_by: "19:00", days: 28, lines: [
     `info: planned days=28 target_reached="2027-11-01"`,
   ])
-  expect_off_by_log("{madison},2027-11-01,16:00,16:00,weekly,19:00", 28, [
-    `info: planned days=28 settings=1 target_reached="2027-11-01"`,
-  ])
-  expect_off_by_log("{madison},2027-11-15,16:00,12:00,weekly,18:00", 28, [
-    `info: hit the weekly limit from="2027-11-15" to="2027-12-12" days=28`,
-    `info: planned days=28 settings=4 target_reached=never`,
-  ])
+  expect_log(
+    Barn.madison.row("2027-11-01", "16", "16"),
+    timer: "weekly",
+    off_by: "19:00",
+    days: 28,
+    lines: [`info: planned days=28 settings=1 target_reached="2027-11-01"`],
+  )
+  expect_log(
+    Barn.madison.row("2027-11-15", "16", "12"),
+    timer: "weekly",
+    off_by: "18:00",
+    days: 28,
+    lines: [
+      `info: hit the weekly limit from="2027-11-15" to="2027-12-12" days=28`,
+      `info: planned days=28 settings=4 target_reached=never`,
+    ],
+  )
 }
 
 test "it warns of lights that are stopped by solar midnight, the sun or a repeated hour"
     with scenarios {
-  expect_off_by_log("{madison},2027-12-01,20:00,20:00,,18:00", 7, [
+  expect_log(Barn.madison.row("2027-12-01", "20", "20"), off_by: "18:00", days: 7, lines: [
     late_warning("2027-12-01", "2027-12-07", 7),
     `info: planned days=7 target_reached="2027-12-01"`,
   ])
-  expect_off_by_log("{madison},2027-04-01,16,16,,19:27", 7, [
+  expect_log(Barn.madison.row("2027-04-01", "16", "16"), off_by: "19:27", days: 7, lines: [
     late_warning("2027-04-04", "2027-04-07", 4),
     `info: planned days=7 target_reached="2027-04-01"`,
   ])
-  expect_off_by_log("{madison},2027-11-07,15:30,15:30,,17:00", 7, [
+  expect_log(Barn.madison.row("2027-11-07", "15:30", "15:30"), off_by: "17:00", days: 7, lines: [
     late_warning("2027-11-07", "2027-11-07", 1),
     `info: planned days=7 target_reached="2027-11-07"`,
   ])
 }
 
 test "a setting is late on all its days, but lights that stay off never are" with scenarios {
-  expect_off_by_log("{madison},2027-04-01,16,16,weekly,19:27", 7, [
-    late_warning("2027-04-01", "2027-04-07", 7),
-    `info: planned days=7 settings=1 target_reached="2027-04-01"`,
-  ])
-  expect_off_by_log("52.20,0.10,Europe/London,2027-07-12,16:00,,weekly,19:00", 14, [
+  expect_log(
+    Barn.madison.row("2027-04-01", "16", "16"),
+    timer: "weekly",
+    off_by: "19:27",
+    days: 7,
+    lines: [
+      late_warning("2027-04-01", "2027-04-07", 7),
+      `info: planned days=7 settings=1 target_reached="2027-04-01"`,
+    ],
+  )
+  expect_log(Barn.fen.row("2027-07-12", "16"), timer: "weekly", off_by: "19:00", days: 14, lines: [
     late_warning("2027-07-23", "2027-07-25", 3),
     `warn: the timer needs setting in midweek date="2027-07-23"`,
     `info: planned days=14 settings=2 target_reached="2027-07-12"`,
@@ -733,8 +722,7 @@ fn late_lines(file: Str, off_by: Int) -> List<Text> {
 }
 
 fn expect_late_rows_are_logged(row: Str, off_by: flocks.OffBy) {
-  with_flocks("", () => {
-    write_file("flocks.csv", "{header_with_off_by}{row.trim()},{minutes.format_length(off_by)}\n")
+  with_flocks(extended(row, minutes.format_length(off_by)), "off_by", () => {
     log = lines_of("barn", run_command("flocks.csv out").stderr)
     file = read_file("out/barn.csv") else panic("it was planned")
     expect log.filter(line => line.contains("off_by")) == late_lines(file, off_by)
@@ -768,7 +756,7 @@ fn clock_change_warning(date: Str) -> Text { "{clock_change_message} date=\"{dat
 
 test "it warns of a weekly row whose lights are on as the clocks go forward" with scenarios {
   length = each("24:00", "23:00")
-  expect_off_by_log("{madison},2028-03-01,{length},{length},weekly,", 28, [
+  expect_log(Barn.madison.row("2028-03-01", length, length), timer: "weekly", days: 28, lines: [
     `warn: the timer needs setting in midweek date="2028-03-12"`,
     `warn: the timer needs setting in midweek date="2028-03-13"`,
     clock_change_warning("2028-03-12"),
@@ -777,16 +765,22 @@ test "it warns of a weekly row whose lights are on as the clocks go forward" wit
 }
 
 test "or back" with scenarios {
-  expect_off_by_log("{madison},2027-11-01,16:00,16:00,weekly,17:00", 14, [
-    late_warning("2027-11-01", "2027-11-06", 6),
-    `warn: the timer needs setting in midweek date="2027-11-07"`,
-    clock_change_warning("2027-11-07"),
-    `info: planned days=14 settings=3 target_reached="2027-11-01"`,
-  ])
+  expect_log(
+    Barn.madison.row("2027-11-01", "16", "16"),
+    timer: "weekly",
+    off_by: "17:00",
+    days: 14,
+    lines: [
+      late_warning("2027-11-01", "2027-11-06", 6),
+      `warn: the timer needs setting in midweek date="2027-11-07"`,
+      clock_change_warning("2027-11-07"),
+      `info: planned days=14 settings=3 target_reached="2027-11-01"`,
+    ],
+  )
 }
 
 test "a daily timer goes by the dates, so it gets no such warning" with scenarios {
-  expect_off_by_log("{madison},2028-03-01,24:00,24:00,daily,", 28, [
+  expect_log(Barn.madison.row("2028-03-01", "24", "24"), timer: "daily", days: 28, lines: [
     `info: planned days=28 target_reached="2028-03-01"`,
   ])
 }
@@ -794,10 +788,9 @@ test "a daily timer goes by the dates, so it gets no such warning" with scenario
 // Plans a list of weekly flocks, and has a keeper follow each one's file and log. Returns when the
 // keepers came.
 fn expect_hand_set_timers_work(rows: Str, season: Int, bedtime: Bedtime) -> List<Moment> {
-  list = "{header.trim()},timer,off_by\n{rows}"
+  list = list_of(rows, "timer,off_by")
   var visits = List<Moment>()
-  with_flocks("", () => {
-    write_file("flocks.csv", list)
+  with_list(list, () => {
     log = run_command("flocks.csv out --days {season}").stderr
     for flock in read_flocks(list) {
       file = read_file("out/{flock.name}.csv") else panic("{flock.name} has no file")
@@ -880,8 +873,7 @@ test "it warns of a list that's cut off in its current lighting, and plans it as
 // Plans a flock whose row ends with this text for `current`, and checks the warning against the
 // first row of its file.
 fn expect_short_current_is_warned(row_start: Str, current: Str, timer: flocks.Timer) {
-  with_flocks("", () => {
-    write_file("flocks.csv", "timer,{header}{timer.name},{row_start}{current}")
+  with_list("timer,{header}{timer.name},{row_start}{current}", () => {
     run = run_command("flocks.csv out --days 9")
     length = if current.is_empty() { 0 } else { minutes.parse_length(current) }
     expect run.exit_code == if length is none { 1 } else { 0 }
@@ -911,13 +903,10 @@ test "that's the start date's daylight, here 13:12, whatever the target" with sc
 }
 
 test "a column that's headed off by, with a space, is off_by" with scenarios {
-  with_flocks("", () => {
-    write_file(
-      "flocks.csv",
-      "flock,latitude,longitude,Time-Zone,start,target,current,off by\n"
-        + "Hill Barn,{madison},2027-12-01,16:00,16:00,19:00\n"
-        + "Long Day,{madison},2027-12-01,20:00,20:00,18:00\n",
-    )
+  list = "flock,latitude,longitude,Time-Zone,start,target,current,off by\n"
+    + "Hill Barn,{madison},2027-12-01,16:00,16:00,19:00\n"
+    + "Long Day,{madison},2027-12-01,20:00,20:00,18:00\n"
+  with_list(list, () => {
     run = run_command("flocks.csv out --days 7")
     expect (run.exit_code, run.stdout) == (0, "planned 2 of 2 flocks\n")
     expect warnings(run.stderr)
@@ -928,11 +917,11 @@ test "a column that's headed off by, with a space, is off_by" with scenarios {
 }
 
 test "a day that stays in time as it leaves the repeated hour gets no warning" with scenarios {
-  expect_off_by_log("{madison},2027-11-05,16:00,16:00,,17:30", 7, [
+  expect_log(Barn.madison.row("2027-11-05", "16", "16"), off_by: "17:30", days: 7, lines: [
     late_warning("2027-11-05", "2027-11-06", 2),
     `info: planned days=7 target_reached="2027-11-05"`,
   ])
-  expect_off_by_log("{madison},2027-11-06,17,17,,18:45", 3, [
+  expect_log(Barn.madison.row("2027-11-06", "17", "17"), off_by: "18:45", days: 3, lines: [
     `info: planned days=3 target_reached="2027-11-06"`,
   ])
 }
