@@ -1,11 +1,11 @@
 // A keeper who sets a weekly timer by README.md's steps. The timer knows only the time of day, and
 // its clock is changed by hand. What's set comes from the saved file, and the plan only says when
 // the keeper comes and what the hens should get.
-import csv
 import time
 import zone { Zone }
 import ./day { Day }
 import ./minutes { MinuteOfDay, per_day }
+import ./saved { SavedRow, saved_rows }
 import ./sun
 import ./timer_file
 
@@ -25,10 +25,6 @@ fn HandTimer.is_on(self, now: Moment) -> Bool {
 
 fn clock_at(moment: Moment, clocks: Zone) -> Int { clocks.offset_at(moment).seconds.floor_div(60) }
 
-data SavedRow { date: Text, lit: Text, on_date: Text, on: Text, off_date: Text, off: Text }
-
-SavedRow is csv.Csv
-
 fn SavedRow.times(self) -> Times? {
   Times { on: try minutes.from_hhmm(@on), off: try minutes.from_hhmm(@off) }
 }
@@ -40,12 +36,12 @@ fn SavedRow.spans_a_change(self) -> Bool {
     panic("a row with times has their dates")
   }
 
-  minutes.parse_length(@lit) != time.days_between(on_date, off_date) * per_day + off - on
+  @lit_length() != time.days_between(on_date, off_date) * per_day + off - on
 }
 
 // Returns the dates of the rows that the log should warn of.
 pub fn dates_that_span_a_change(file: Str) -> List<Text> {
-  csv.decode<SavedRow>(file, ',').filter(row => row.spans_a_change()).map(row => copy row.date)
+  saved_rows(file, :weekly).filter(row => row.spans_a_change()).map(row => copy row.date)
 }
 
 // What the keeper knows of a day. If its lights stay off, `on` and `off` are just its midday.
@@ -72,7 +68,7 @@ fn time_to_come(yesterday: KeptDay, today: KeptDay, tomorrow: KeptDay) -> Moment
 
 // Begins with the eve of the start date, when the timer has no times yet.
 fn kept_days(file: Str, warned_dates: [Text], days: [Day], clocks: Zone) -> List<KeptDay> {
-  rows = csv.decode<SavedRow>(file, ',')
+  rows = saved_rows(file, :weekly)
   var kept: List<KeptDay> = [unlit_day(days[0].start - 12h)]
   for at, stretch in timer_file.weekly_rows(days, clocks) {
     // Where noon is close to midnight, two rows can have one date, so the row has to bear it out.

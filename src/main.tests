@@ -1,5 +1,4 @@
 // These tests run the real main on a simulated machine.
-import csv
 import server/scenarios {
   CommandResult, check_concurrent, main_host, read_file, run_command, write_file,
 }
@@ -12,6 +11,7 @@ import ./samples {
   AnyFlock, AwkwardBarn, Barn, Change, awkward_barns, barns_whose_clocks_change, extended, header,
   list_of, read_flocks, with_cell,
 }
+import ./saved { SavedRow, saved_rows }
 
 // Runs a test's commands on a machine whose flocks.csv is this list.
 fn with_list(list: [u8], scene: fn()) {
@@ -74,17 +74,8 @@ test "the log says who hit the weekly limit, and who had no sunrise" with scenar
   })
 }
 
-// The cells of a saved row that the log is about.
-data SavedDay { date: Text, sunrise: Text, natural: Text, lit: Text }
-
-SavedDay is csv.Csv
-
-fn SavedDay.reaches(self, target: Int) -> Bool {
-  (minutes.parse_length(@lit) else panic("that's a length")) >= target
-}
-
 // A slow model of the log's lines about one event, given whether it happens on each day.
-fn stretch_lines(message: Str, saved: [SavedDay], happens: [Bool]) -> List<Text> {
+fn stretch_lines(message: Str, saved: [SavedRow], happens: [Bool]) -> List<Text> {
   var lines = List<Text>()
   for first in 0..saved.size {
     if not happens[first] or first > 0 and happens[first - 1] { continue }
@@ -100,8 +91,8 @@ fn stretch_lines(message: Str, saved: [SavedDay], happens: [Bool]) -> List<Text>
 // Returns what the log should say about a flock's season, going by its saved file. The file can't
 // show a repeated time, so those come from the plan, which timer_file.tests compares with a timer.
 fn season_lines(flock: flocks.Flock, file: Str) -> List<Text> {
-  saved = csv.decode<SavedDay>(file, ',')
-  limited = saved.map(day => not day.reaches(flock.goal.target))
+  saved = saved_rows(file, :daily)
+  limited = saved.map(day => day.lit_length() < flock.goal.target)
   dark = saved.map(day => day.sunrise == "" and day.natural == "0:00")
   bright = saved.map(day => day.sunrise == "" and day.natural != "0:00")
   repeated = schedule.plan(flock, saved.size).map(day => switches_at_repeated_time(day, flock.zone))
@@ -603,7 +594,7 @@ test "its count and its warnings are those of the saved file" (
     log = lines_of(barn.name, run_command("flocks.csv out --days {days}").stderr)
     file = read_file("out/{barn.name}.csv") else panic("it was planned")
     dates =
-      csv.rows(file, ',')[1..].map(cells => time.Date.read(cells[0]) else panic("it's a date"))
+      saved_rows(file, :weekly).map(saved => time.Date.read(saved.date) else panic("it's a date"))
     midweek = dates.filter(date => time.days_between(start, date) % 7 != 0)
     expect log.filter(line => line.contains("midweek"))
       == midweek.map(date => "warn: the timer needs setting in midweek date=\"{date}\"")
@@ -713,12 +704,12 @@ test "a setting is late on all its days, but lights that stay off never are" wit
 
 // Reads a saved file as a keeper would, and returns the warnings that its late rows call for.
 fn late_lines(file: Str, off_by: Int) -> List<Text> {
-  late = csv.rows(file, ',')[1..].map(cells => {
-    [date, _, _, _, _, _, _, off_date, off] = cells else panic("a row has nine cells")
-    not off.is_empty() and "{off_date} {off}" > "{date} {minutes.to_hhmm(off_by)}"
+  rows = saved_rows(file, :daily)
+  late = rows.map(row => {
+    not row.off.is_empty() and "{row.off_date} {row.off}" > "{row.date} {minutes.to_hhmm(off_by)}"
   })
 
-  stretch_lines(late_message, csv.decode<SavedDay>(file, ','), late)
+  stretch_lines(late_message, rows, late)
 }
 
 fn expect_late_rows_are_logged(row: Str, off_by: flocks.OffBy) {
@@ -879,8 +870,7 @@ fn expect_short_current_is_warned(row_start: Str, current: Str, timer: flocks.Ti
     expect run.exit_code == if length is none { 1 } else { 0 }
     lit_before = length else return
     file = read_file("out/barn.csv") else panic("it was planned")
-    natural =
-      minutes.parse_length(csv.decode<SavedDay>(file, ',')[0].natural) else panic("it's a length")
+    natural = saved_rows(file, timer)[0].natural_length()
     expect lines_of("barn", run.stderr).count(line => line == short_current_warning)
       == if 0 < lit_before < natural { 1 } else { 0 }
   })

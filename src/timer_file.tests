@@ -3,6 +3,7 @@ import ./goal { Goal }
 import ./samples {
   AnyFlock, AwkwardBarn, Barn, awkward_barns, on_weekly_timer, read_flock, with_off_by,
 }
+import ./saved { SavedRow, saved_rows }
 import ./schedule
 import ./sun
 
@@ -91,11 +92,10 @@ fn expect_late_just_if_warned(off: Moment, day: Day, flock: Flock) {
 // Compares every cell of a season's file with the plan, and with the sun on the row's own date.
 fn expect_file_follows(days: [Day], flock: Flock) {
   clocks = flock.zone
-  var file = csv.named_reader(format(days, clocks, :daily), ',')
-  for day in days {
-    expect file.next()
-    [date, sunrise, sunset, natural, lit, on_date, on, off_date, off] =
-      file.row else panic("a row has nine cells")
+  saved = saved_rows(format(days, clocks, :daily), :daily)
+  expect saved.size == days.size
+  for i, day in days {
+    SavedRow { date, sunrise, sunset, natural, lit, on_date, on, off_date, off, .. } = saved[i]
     daylight = flock.place.daylight(flock.place.day_at(day.start))
     (rises, sets) = (day.start + 1m * daylight.from, day.start + 1m * daylight.to)
     is_dark = rises == sets
@@ -123,16 +123,13 @@ fn expect_file_follows(days: [Day], flock: Flock) {
 
     expect_late_just_if_warned(switched.1, day, flock)
   }
-
-  expect not file.next()
 }
 
 // Uses just the written cells. The sun's times have no date, so they're taken at the first moment
 // that the clock shows them once the lights are on.
 fn expect_written_lights_cover_written_daylight(text: Str, clocks: Zone) {
-  for row in csv.rows(text, ',')[1..] {
-    [_, sunrise, sunset, natural, lit, on_date, on, off_date, off] =
-      row else panic("a row has nine cells")
+  for row in saved_rows(text, :daily) {
+    SavedRow { sunrise, sunset, natural, lit, on_date, on, off_date, off, .. } = row
     if lit == "0:00" {
       expect natural == "0:00"
       continue
@@ -194,15 +191,13 @@ test "and in the odd cases: no room to slide, clocks with odd seconds, the calen
 // It's excused only if the sun alone is up for so long that there's too little light to slide.
 fn expect_switches_in_order(flock: Flock, days: Int) {
   var latest: Moment? = none
-  for row in csv.rows(file_for(flock, days), ',')[1..] {
-    [_, _, _, natural, _, on_date, on, off_date, off] = row else panic("a row has nine cells")
-    if on.is_empty() { continue }
-    daylight = minutes.parse_length(natural) else panic("that's a length")
-    if latest is some(last_off) and daylight <= 20 * 60 {
-      expect last_off <= when_timer_acts(on_date, on, flock.zone)
+  for row in saved_rows(file_for(flock, days), :daily) {
+    if row.on.is_empty() { continue }
+    if latest is some(last_off) and row.natural_length() <= 20 * 60 {
+      expect last_off <= when_timer_acts(row.on_date, row.on, flock.zone)
     }
 
-    latest = when_timer_acts(off_date, off, flock.zone)
+    latest = when_timer_acts(row.off_date, row.off, flock.zone)
   }
 }
 
@@ -260,11 +255,6 @@ test "a switch that's moved out of a repeated hour has a row for that one day" {
   ]
 }
 
-// What a keeper sets the timer to, with the dates on which it next switches.
-data SetTimer { on_date: Text, on: Text, off_date: Text, off: Text, until: Text }
-
-SetTimer is csv.Csv
-
 // A timer that's left alone acts on each date that its clock shows.
 fn next_date(date: Str, clocks: Zone) -> Text {
   today = time.Date.read(date) else panic("that's a date")
@@ -275,14 +265,13 @@ fn next_date(date: Str, clocks: Zone) -> Text {
 // Sets a timer as each row of a weekly file says, and leaves it alone until the next. Returns when
 // it has the lights on in each of the days, which it uses only for their dates.
 fn replay(file: Str, days: [Day], clocks: Zone) -> List<(Moment, Moment)?> {
-  written = csv.decode<SetTimer>(file, ',')
-  row_dates = csv.rows(file, ',')[1..].map(row => copy row[0])
+  written = saved_rows(file, :weekly)
   dates = days.map(day => clocks.format("%F", day.start + 12h))
   var switched = List<(Moment, Moment)?>(), next = 0, timer = copy written[0]
   for i, date in dates {
     // Where noon is close to midnight, two days can have one date when the clocks go back.
     is_repeated = i > 0 and date == dates[i - 1]
-    if row_dates.get(next) == date and (i == 0 or date > timer.until or is_repeated) {
+    if written.get(next)?.date == date and (i == 0 or date > timer.until or is_repeated) {
       if i > 0 { expect timer.until == dates[i - 1] }
       timer = copy written[next]
       next += 1
@@ -368,7 +357,7 @@ test "and where the clocks are odd, or leave no room to slide" {
 
 // Returns each row's `on` and `off`, as in 0300-1900.
 fn switch_times(flock: Flock, days: Int) -> List<Text> {
-  csv.rows(file_for(flock, days), ',')[1..].map(cells => "{cells[6]}-{cells[8]}")
+  saved_rows(file_for(flock, days), flock.timer).map(row => "{row.on}-{row.off}")
 }
 
 test "off_by moves the lights earlier, to that time on the barn's clocks" {
