@@ -1,4 +1,4 @@
-import ./samples { header, list_of, read_flock, read_flocks, with_cell }
+import ./samples { Note, header, list_of, read_flock, read_flocks, with_cell }
 
 test "a row is a flock" {
   flock = read_flock("Hill Barn,43.07,-89.4,America/Chicago,2027-09-01,16:00,14:30")
@@ -134,23 +134,12 @@ test "two ditto marks don't hide the second flock in the first one's note" {
   expect entries[each(1, 2)].flock() fails BrokenRow { flaw: :unclosed_quote }
 }
 
-// What someone might type in a column of notes.
-table Note     | cell: Str          | is_valid: Bool {
-  plain        | "old barn"         | true
-  quoted       | "\"a, \"\"b\"\"\"" | true
-  two_lines    | "\"a, b\nc, d\""   | true
-  break_first  | "\"\nnote\""       | true
-  break_last   | "\"note\n\""       | true
-  comma_first  | "\",\nnote\""      | true
-  ditto        | "\""               | false
-  never_closed | "\"note"           | false
-  inches       | "pipe 5\""         | false
-}
+const harmless_notes: List<Note> = Note.all.filter(note => not note.can_hide_a_flock)
 
 test "whatever the notes, each flock has its own row, refused only for its own mistake" {
   column = each(0..=7)
   name = each("barn", "\"barn\"")
-  notes = [each(Note.all), each(Note.all), each(Note.all)]
+  notes = [each(harmless_notes), each(harmless_notes), each(harmless_notes)]
   var text = with_cell(header.trim(), column, "notes"), expected = List<(Int, Bool)>()
   for note in notes {
     expected.push((text.lines().size + 1, note.is_valid))

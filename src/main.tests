@@ -8,8 +8,8 @@ import ./keeper { Bedtime }
 import ./minutes
 import ./repeated_hour { switches_at_repeated_time }
 import ./samples {
-  AnyFlock, AwkwardBarn, Barn, Change, awkward_barns, barns_whose_clocks_change, extended, header,
-  list_of, read_flocks, with_cell,
+  AnyFlock, AwkwardBarn, Barn, Change, Note, awkward_barns, barns_whose_clocks_change, extended,
+  header, list_of, read_flocks, with_cell,
 }
 import ./saved { SavedRow, saved_rows }
 
@@ -388,21 +388,6 @@ test "a header that runs over several lines stops the run before it writes anyth
     expect run_command("flocks.csv out --days 2") == refusal("the header runs over several lines")
     expect not main_host().edit_disk(disk => disk.is_folder("out"))
   })
-}
-
-// What someone might type in a column of notes, or as its heading.
-table Note        | cell: Str {
-  plain           | "old barn"
-  quoted          | "\"old, barn\""
-  two_lines       | "\"new roof\ncall first\""
-  with_blank_line | "\"new roof\n\ncall first\""
-  break_first     | "\"\nnote\""
-  break_last      | "\"note\n\""
-  ditto           | "\""
-  opens           | "\"old barn"
-  opens_comma     | "\"old, barn"
-  closes          | "vent 12\""
-  closes_comma    | "vent, 12\""
 }
 
 type Line = flock(Note) | mistaken_flock(Note) | only_a_note(Note) | empty_row | blank_line

@@ -144,3 +144,21 @@ pub fn on_weekly_timer(flock: Flock) -> Flock { Flock { ..flock, timer: :weekly 
 pub fn with_off_by(flock: Flock, off_by: Str) -> Flock {
   Flock { ..flock, off_by: minutes.parse_length(off_by) else panic("that's a time") }
 }
+
+// What someone might type in a column of notes, or as its heading. A stray quote with a comma
+// beside it can make a row that's whole with another stray quote's, and so hide a flock.
+pub table Note    | cell: Str                    | is_valid: Bool | can_hide_a_flock: Bool {
+  plain           | "old barn"                   | true           | false
+  quoted          | "\"a, \"\"b\"\"\""           | true           | false
+  two_lines       | "\"new roof\ncall first\""   | true           | false
+  two_with_commas | "\"a, b\nc, d\""             | true           | false
+  with_blank_line | "\"new roof\n\ncall first\"" | true           | false
+  break_first     | "\"\nnote\""                 | true           | false
+  break_last      | "\"note\n\""                 | true           | false
+  comma_first     | "\",\nnote\""                | true           | false
+  ditto           | "\""                         | false          | false
+  opens           | "\"old barn"                 | false          | false
+  opens_comma     | "\"old, barn"                | false          | true
+  closes          | "vent 12\""                  | false          | false
+  closes_comma    | "vent, 12\""                 | false          | true
+}
