@@ -3,9 +3,18 @@
 // the keeper comes and what the hens should get.
 import time
 import zone { Zone }
+import server/scenarios { read_file, run_command }
 import ./day { Day }
+import ./flocks
+import ./goal { Goal }
+import ./main { with_list }
 import ./minutes { MinuteOfDay, per_day }
+import ./report { clock_change_message, field, lines_of }
+import ./samples {
+  AnyFlock, Barn, Change, barns_whose_clocks_change, extended, list_of, read_flocks,
+}
 import ./saved { SavedRow, saved_rows }
+import ./schedule
 import ./sun
 import ./timer_file
 
@@ -40,7 +49,7 @@ fn SavedRow.spans_a_change(self) -> Bool {
 }
 
 // Returns the dates of the rows that the log should warn of.
-pub fn dates_that_span_a_change(file: Str) -> List<Text> {
+fn dates_that_span_a_change(file: Str) -> List<Text> {
   saved_rows(file, :weekly).filter(row => row.spans_a_change()).map(row => copy row.date)
 }
 
@@ -86,7 +95,7 @@ fn kept_days(file: Str, warned_dates: [Text], days: [Day], clocks: Zone) -> List
 }
 
 // The hour on the barn's clocks from which the keeper would rather not come.
-pub type Bedtime = Int where 12 <= it <= 24
+type Bedtime = Int where 12 <= it <= 24
 
 // How the keeper gets the timer from one day to the next.
 type Way = leave_alone | evening(Moment) | two_middays
@@ -143,7 +152,7 @@ fn visits(kept: [KeptDay], bedtime: Bedtime, clocks: Zone) -> List<Visit> {
 
 // Checks, a minute at a time, that the hens have light just when they're meant to. That leaves out
 // the last day, which may need the next season's first row. Returns when the keeper came.
-pub fn expect_hens_get_their_light(
+fn expect_hens_get_their_light(
   file: Str,
   warned_dates: [Text],
   days: [Day],
@@ -175,4 +184,76 @@ pub fn expect_hens_get_their_light(
   }
 
   made.map(visit => visit.at)
+}
+
+// Plans a list of weekly flocks, and has a keeper follow each one's file and log. Returns when the
+// keepers came.
+fn expect_hand_set_timers_work(rows: Str, season: Int, bedtime: Bedtime) -> List<Moment> {
+  list = list_of(rows, "timer,off_by")
+  var visits = List<Moment>()
+  with_list(list, () => {
+    log = run_command("flocks.csv out --days {season}").stderr
+    for flock in read_flocks(list) {
+      file = read_file("out/{flock.name}.csv") else panic("{flock.name} has no file")
+      warned = lines_of(flock.name, log)
+        .filter(line => line.starts_with(clock_change_message))
+        .filter_map(line => field("date", line).map(date => "{date.trim_chars("\"")}"))
+      days = schedule.plan(flock, season)
+      visits.append(expect_hens_get_their_light(file, warned, days, bedtime, flock.zone))
+      expect warned == dates_that_span_a_change(file)
+    }
+  })
+
+  visits
+}
+
+fn off_by_cell(off_by: flocks.OffBy?) -> Text {
+  off_by.map(time => minutes.format_length(time)) else ""
+}
+
+test "a timer that knows only the time of day, set as README.md says, gives each day its light" (
+  any_flock: AnyFlock,
+  off_by: flocks.OffBy?,
+  bedtime: Bedtime,
+) with scenarios {
+  // The lights are seldom on as the clocks change, unless the day is long.
+  long = Goal {
+    target: 1440 - any_flock.goal.target / 6,
+    current: 1440 - any_flock.goal.current / 6,
+  }
+
+  rows = [any_flock.row("drawn"), AnyFlock { ..any_flock, goal: long }.row("long")].map(
+    row => "{row.trim()},weekly,{off_by_cell(off_by)}\n"
+  )
+  _ = expect_hand_set_timers_work(rows.join(""), 366, bedtime)
+}
+
+test "however long the day is, and with nobody up as the clocks change" with scenarios {
+  barn = each(barns_whose_clocks_change)
+  change = barn.clock_change(each(Change.all))
+  var rows = ""
+  for length in [0, 10 * 60, 16 * 60, 19 * 60] + List.filled_by(13, i => 21 * 60 + 15 * i) {
+    for off_by in ["", "12", "17", "23:30"] {
+      lit = minutes.format_length(length)
+      start = time.date(change - 72h)
+      rows.add("{length} {off_by},{barn.cells},{start},{lit},{lit},weekly,{off_by}\n")
+    }
+  }
+
+  for visit in expect_hand_set_timers_work(rows, 7, bedtime: 22) {
+    expect visit <= change - 1h or visit >= change + 1h
+  }
+}
+
+test "and where the clocks are odd, or the lights stop, start or move a long way" with scenarios {
+  row = each(
+    extended(Barn.samoa.row("2011-12-20", "24", "24"), "weekly,"),
+    extended(Barn.monrovia.row("1971-12-20", "24", "24"), "weekly,"),
+    extended(Barn.noon_at_midnight.row("2027-10-20", "16"), "weekly,"),  // Two days have one date.
+    extended(Barn.noon_at_midnight.row("2028-03-01", "16", "16"), "weekly,"),  // A date has no day.
+    extended(Barn.madison.row("2028-03-12", "23", "23"), "weekly,"),  // The first row is warned of.
+    extended(Barn.tromso.row("2027-01-01", "23:50", "23"), "weekly,"),
+    "beside the pole,89.9,-25,Europe/Ulyanovsk,2034-03-27,15:18,15:18,weekly,13:07\n",
+  )
+  _ = expect_hand_set_timers_work(row, 366, bedtime: each(12, 24))
 }

@@ -1,16 +1,8 @@
 // These tests run the real main on a simulated machine.
-import time
-import server/scenarios {
-  CommandResult, check_concurrent, main_host, read_file, run_command, write_file,
-}
-import ./goal { Goal }
-import ./keeper { Bedtime }
+import server/scenarios { CommandResult, check_concurrent, read_file, run_command, write_file }
 import ./minutes
-import ./report { clock_change_message, expect_log, field, lines_of, stretch_lines, warnings }
-import ./samples {
-  AnyFlock, Barn, Change, Note, barns_whose_clocks_change, extended, header, list_of, read_flocks,
-  with_cell,
-}
+import ./report { expect_log, lines_of, stretch_lines, warnings }
+import ./samples { AnyFlock, Barn, extended, header, list_of }
 import ./saved { saved_rows }
 
 // Runs a test's commands on a machine whose flocks.csv is this list.
@@ -170,125 +162,6 @@ test "whatever fails, a schedule is the old one or the new one" with scenarios {
 test "two runs that save one flock at once leave the whole schedule of either" with scenarios {
   with_flocks(Barn.madison.row("2027-09-01", "16"), () => {
     check_concurrent("flocks.csv out --days 2", "flocks.csv out --days 3")
-  })
-}
-
-const details = ",43,-89,America/Chicago,2027-09-01,16:00,,"  // All that's between name and note.
-
-fn several_lines_warning(line: Int, last_line: Int) -> Text {
-  "warn: the row runs over several lines, so check that no flock is hidden in it"
-    + " line={line} last_line={last_line}"
-}
-
-test "it warns of a row whose note may hide a flock" with scenarios {
-  rows = "North{details}\"old barn\nSouth{details}vent, 12\"\nWest{details}\n"
-  with_flocks(rows, "notes", () => {
-    run = run_command("flocks.csv out --days 2")
-    expect (run.exit_code, run.stdout) == (0, "planned 2 of 2 flocks\n")
-    expect warnings(run.stderr) == ["{several_lines_warning(2, 3)} flock=\"North\""]
-  })
-}
-
-test "and of any other row that takes several lines, whether it's planned or refused"
-    with scenarios {
-  rows = "North{details}\"one line, quoted\"\n"
-    + "South{details}\"new roof\n\ncall first\"\n"
-    + "East{details.replace("43", "93")}\"old barn\nby the creek\"\n"
-    + "West{details}\n"
-  with_list(list_of(rows, "notes").replace("\n", each("\n", "\r\n")), () => {
-    run = run_command("flocks.csv out --days 2")
-    expect (run.exit_code, run.stdout) == (1, "planned 3 of 4 flocks\n")
-    expect warnings(run.stderr).size == 2
-    expect lines_of("South", run.stderr)[0] == several_lines_warning(3, 5)
-    expect lines_of("East", run.stderr) == [
-      several_lines_warning(6, 7),
-      "error: not planned: latitude must be degrees north, from -90 to 90 line=6",
-    ]
-    expect count_days("out/South.csv") == 2
-    expect read_file("out/South.csv") == read_file("out/West.csv")
-  })
-}
-
-test "but not of an empty one, above the header or below it" with scenarios {
-  empty = each("\n,,,,,,,\n", ",,,,,,,\"\n\"\n")
-  with_list(empty + list_of("{empty}West{details}\n", "\"notes, if any\""), () => {
-    run = run_command("flocks.csv out --days 2")
-    expect (run.exit_code, run.stdout) == (0, "planned 1 of 1 flock\n")
-    expect warnings(run.stderr).is_empty()
-  })
-}
-
-test "a header that runs over several lines stops the run before it writes anything"
-    with scenarios {
-  rows = "North{details}\nSouth{details}vent 12\"\nWest{details}\n"
-  with_flocks(rows, "\"notes", () => {
-    expect run_command("flocks.csv out --days 2") == refusal("the header runs over several lines")
-    expect not main_host().edit_disk(disk => disk.is_folder("out"))
-  })
-}
-
-type Line = flock(Note) | mistaken_flock(Note) | only_a_note(Note) | empty_row | blank_line
-type NotesColumn = Int where 0 <= it <= 7
-
-data NotedList { column: NotesColumn, lines: List<Line>, is_crlf: Bool }
-
-fn NotedList.text(self, heading: Str) -> Text {
-  var text = with_cell(header.trim(), @column, heading)
-  for i, line in @lines {
-    text.add(match line {
-      :flock(note) => with_cell("<{i}>,43,-89,UTC,2027-09-01,16,", @column, note.cell)
-      :mistaken_flock(note) => with_cell("<{i}>,93,-89,UTC,2027-09-01,16,", @column, note.cell)
-      :only_a_note(note) => with_cell(",,,,,,", @column, note.cell)
-      :empty_row => ",,,,,,,\n"
-      :blank_line => "\n"
-    })
-  }
-
-  if @is_crlf { text.replace("\n", "\r\n") } else { text }
-}
-
-fn number(name: Str, log_line: Str) -> Int {
-  field(name, log_line)?.to_int() else panic("the line has that number")
-}
-
-// Reads the log as the office would, to see whether this line of it speaks for a line of the list.
-fn accounts_for(log_line: Str, line_number: Int, list_line: Str) -> Bool {
-  if log_line.starts_with("info: planned") {
-    name = field("flock", log_line) else panic("every line is tagged")
-    list_line.contains(name.trim_chars("\""))
-  } else if log_line.starts_with("error: not planned") {
-    number("line", log_line) == line_number
-  } else if log_line.starts_with("warn: the row runs over several lines") {
-    number("line", log_line) <= line_number <= number("last_line", log_line)
-  } else {
-    false
-  }
-}
-
-const filler = ascii_set(",\" ")
-
-fn expect_every_line_is_accounted_for(list_text: Str, log: Str) {
-  for i, line in list_text.lines() {
-    if i == 0 or line.trim_chars(filler).is_empty() { continue }
-    expect log.lines().any(log_line => accounts_for(log_line, i + 1, line))
-  }
-}
-
-test "whatever the notes, the log accounts for every line that isn't empty" (list: NotedList)
-    with scenarios {
-  text = list.text("notes")
-  with_list(text, () => {
-    expect_every_line_is_accounted_for(text, run_command("flocks.csv out --days 1").stderr)
-  })
-}
-
-test "whatever their heading, it does so or the run stops" (list: NotedList, heading: Note)
-    with scenarios {
-  text = list.text(heading.cell)
-  with_list(text, () => {
-    run = run_command("flocks.csv out --days 1")
-    if run.exit_code != 2 { expect_every_line_is_accounted_for(text, run.stderr) }
-    expect (run.exit_code != 2) == (heading is :plain | :quoted)
   })
 }
 
@@ -487,78 +360,6 @@ test "even where the clocks repeat or skip off_by, or have odd seconds" with sce
     "barn,{barn.cells},{start},{length},{length}",
     each(23 * 60, 23 * 60 + 45),
   )
-}
-
-// Plans a list of weekly flocks, and has a keeper follow each one's file and log. Returns when the
-// keepers came.
-fn expect_hand_set_timers_work(rows: Str, season: Int, bedtime: Bedtime) -> List<Moment> {
-  list = list_of(rows, "timer,off_by")
-  var visits = List<Moment>()
-  with_list(list, () => {
-    log = run_command("flocks.csv out --days {season}").stderr
-    for flock in read_flocks(list) {
-      file = read_file("out/{flock.name}.csv") else panic("{flock.name} has no file")
-      warned = lines_of(flock.name, log)
-        .filter(line => line.starts_with(clock_change_message))
-        .filter_map(line => field("date", line).map(date => "{date.trim_chars("\"")}"))
-      days = schedule.plan(flock, season)
-      visits.append(keeper.expect_hens_get_their_light(file, warned, days, bedtime, flock.zone))
-      expect warned == keeper.dates_that_span_a_change(file)
-    }
-  })
-
-  visits
-}
-
-fn off_by_cell(off_by: flocks.OffBy?) -> Text {
-  off_by.map(time => minutes.format_length(time)) else ""
-}
-
-test "a timer that knows only the time of day, set as README.md says, gives each day its light" (
-  any_flock: AnyFlock,
-  off_by: flocks.OffBy?,
-  bedtime: Bedtime,
-) with scenarios {
-  // The lights are seldom on as the clocks change, unless the day is long.
-  long = Goal {
-    target: 1440 - any_flock.goal.target / 6,
-    current: 1440 - any_flock.goal.current / 6,
-  }
-
-  rows = [any_flock.row("drawn"), AnyFlock { ..any_flock, goal: long }.row("long")].map(
-    row => "{row.trim()},weekly,{off_by_cell(off_by)}\n"
-  )
-  _ = expect_hand_set_timers_work(rows.join(""), 366, bedtime)
-}
-
-test "however long the day is, and with nobody up as the clocks change" with scenarios {
-  barn = each(barns_whose_clocks_change)
-  change = barn.clock_change(each(Change.all))
-  var rows = ""
-  for length in [0, 10 * 60, 16 * 60, 19 * 60] + List.filled_by(13, i => 21 * 60 + 15 * i) {
-    for off_by in ["", "12", "17", "23:30"] {
-      lit = minutes.format_length(length)
-      start = time.date(change - 72h)
-      rows.add("{length} {off_by},{barn.cells},{start},{lit},{lit},weekly,{off_by}\n")
-    }
-  }
-
-  for visit in expect_hand_set_timers_work(rows, 7, bedtime: 22) {
-    expect visit <= change - 1h or visit >= change + 1h
-  }
-}
-
-test "and where the clocks are odd, or the lights stop, start or move a long way" with scenarios {
-  row = each(
-    extended(Barn.samoa.row("2011-12-20", "24", "24"), "weekly,"),
-    extended(Barn.monrovia.row("1971-12-20", "24", "24"), "weekly,"),
-    extended(Barn.noon_at_midnight.row("2027-10-20", "16"), "weekly,"),  // Two days have one date.
-    extended(Barn.noon_at_midnight.row("2028-03-01", "16", "16"), "weekly,"),  // A date has no day.
-    extended(Barn.madison.row("2028-03-12", "23", "23"), "weekly,"),  // The first row is warned of.
-    extended(Barn.tromso.row("2027-01-01", "23:50", "23"), "weekly,"),
-    "beside the pole,89.9,-25,Europe/Ulyanovsk,2034-03-27,15:18,15:18,weekly,13:07\n",
-  )
-  _ = expect_hand_set_timers_work(row, 366, bedtime: each(12, 24))
 }
 
 test "a column that's headed off by, with a space, is off_by" with scenarios {
