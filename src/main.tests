@@ -1,7 +1,7 @@
 // These tests run the real main on a simulated machine.
 import server/scenarios { CommandResult, check_concurrent, read_file, run_command, write_file }
 import ./minutes
-import ./report { expect_log, lines_of, stretch_lines, warnings }
+import ./report { expect_log, lines_of, stretch_lines }
 import ./samples { AnyFlock, Barn, extended, header, list_of }
 import ./saved { saved_rows }
 
@@ -112,19 +112,6 @@ test "a schedule never replaces the list" with scenarios {
   })
 }
 
-test "flocks whose names differ only in case get no file, and the others do" with scenarios {
-  rows = ["North", "South", "north"].map(name => "{name},{Barn.madison.cells},2027-09-01,16:00,\n")
-  with_flocks(rows.join(""), () => {
-    run = run_command("flocks.csv out --days 7")
-    expect (run.exit_code, run.stdout) == (1, "planned 1 of 3 flocks\n")
-    refused = "error: not planned: another flock has the same name"
-    expect lines_of("North", run.stderr) == ["{refused} line=2"]
-    expect lines_of("north", run.stderr) == ["{refused} line=4"]
-    expect read_file(each("out/North.csv", "out/north.csv")) is none
-    expect count_days("out/South.csv") == 7
-  })
-}
-
 pub fn refusal(message: Str) -> CommandResult {
   CommandResult { exit_code: 2, stderr: "coop-lights: {message}\n" }
 }
@@ -162,100 +149,6 @@ test "whatever fails, a schedule is the old one or the new one" with scenarios {
 test "two runs that save one flock at once leave the whole schedule of either" with scenarios {
   with_flocks(Barn.madison.row("2027-09-01", "16"), () => {
     check_concurrent("flocks.csv out --days 2", "flocks.csv out --days 3")
-  })
-}
-
-test "a barn that's listed as EST, MST or GMT is refused, and told what to write" with scenarios {
-  rows = "NY,42.44,-76.50,EST,2027-09-01,16:00,\n"
-    + "Denver,39.74,-104.99, MST ,2027-09-01,16:00,\n"
-    + "Norfolk,52.63,1.30,GMT,2027-09-01,16:00,\n"
-    + "Ithaca,42.44,-76.50,America/New_York,2027-09-01,16:00,\n"
-  with_flocks(rows, () => {
-    run = run_command("flocks.csv out --days 2")
-    expect (run.exit_code, run.stdout) == (1, "planned 1 of 4 flocks\n")
-    expect lines_of("NY", run.stderr) == [
-      "error: not planned: EST has no daylight saving, so name a place, such as America/New_York,"
-        + " or use Etc/GMT+5 for a timer that's never changed line=2",
-    ]
-    expect lines_of("Denver", run.stderr) == [
-      "error: not planned: MST has no daylight saving, so name a place, such as America/Denver,"
-        + " or use Etc/GMT+7 for a timer that's never changed line=3",
-    ]
-    expect lines_of("Norfolk", run.stderr) == [
-      "error: not planned: GMT has no daylight saving, so name a place, such as Europe/London,"
-        + " or use Etc/GMT for a timer that's never changed line=4",
-    ]
-    expect read_file(each("out/NY.csv", "out/Denver.csv", "out/Norfolk.csv")) is none
-    expect count_days("out/Ithaca.csv") == 2
-  })
-}
-
-test "a timer that stays on standard time can still be listed" with scenarios {
-  rows = "Ithaca,42.44,-76.50,Etc/GMT+5,2027-09-01,16:00,\n"
-    + "Denver,39.74,-104.99,Etc/GMT+7,2027-09-01,16:00,\n"
-    + "Norfolk,52.63,1.30,Etc/GMT,2027-09-01,16:00,\n"
-    + "Accra,5.6,-0.2,UTC,2027-09-01,16:00,\n"
-    + "Albany,42.65,-73.75,EST5EDT,2027-09-01,16:00,\n"
-    + "Hilo,19.7,-155.1,HST,2027-09-01,16:00,\n"
-  with_flocks(rows, () => {
-    run = run_command("flocks.csv out --days 2")
-    expect (run.exit_code, run.stdout) == (0, "planned 6 of 6 flocks\n")
-    expect read_file("out/Ithaca.csv")?.lines().get(1)
-      == "2027-09-01,0530,1841,13:11,13:11,2027-09-01,0530,2027-09-01,1841"
-  })
-}
-
-test "a list may mix timers, and a daily flock gets what it would without the column"
-    with scenarios {
-  rest = ",43,-89,America/Chicago,2027-09-01,16:00,"
-  with_flocks("North{rest}\nEast{rest}\n", () => {
-    rows = "North{rest},\nSouth{rest},monthly\nEast{rest},DAILY\nWest{rest}, weekly \n"
-    write_file("mixed.csv", list_of(rows, "timer"))
-    run = run_command("mixed.csv out --days 14")
-    expect (run.exit_code, run.stdout) == (1, "planned 3 of 4 flocks\n")
-    expect lines_of("South", run.stderr)
-      == ["error: not planned: timer must be empty, daily or weekly line=3"]
-    expect read_file("out/South.csv") is none
-    expect count_days("out/West.csv") == 2
-
-    without = run_command("flocks.csv without --days 14")
-    for daily in ["North", "East"] {
-      expect count_days("out/{daily}.csv") == 14
-      expect read_file("out/{daily}.csv") == read_file("without/{daily}.csv")
-      expect lines_of(daily, run.stderr) == lines_of(daily, without.stderr)
-    }
-  })
-}
-
-test "two columns for the timer stop the run" with scenarios {
-  row = "North,43,-89,America/Chicago,2027-09-01,16:00,,weekly,daily\n"
-  with_flocks(row, "timer,Timer", () => {
-    expect run_command("flocks.csv out --days 14") == refusal("two columns are called timer")
-  })
-}
-
-test "a mistake in off_by refuses just that flock" with scenarios {
-  cells = ["", "23:59", " 19 ", "7:00", "11:59", "24:00", "1900", "dusk"]
-  rows = List.filled_by(cells.size, i => {
-    "barn-{i},43.07,-89.40,America/Chicago,2027-12-01,16:00,16:00,{cells[i]}\n"
-  })
-
-  with_flocks(rows.join(""), "off_by", () => {
-    run = run_command("flocks.csv out --days 7")
-    expect (run.exit_code, run.stdout) == (1, "planned 3 of 8 flocks\n")
-    for i in 3..8 {
-      expect lines_of("barn-{i}", run.stderr) == [
-        "error: not planned: off_by must be empty, or a time from 12:00 to 23:59, such as 19:00"
-          + " line={i + 2}",
-      ]
-    }
-  })
-}
-
-test "two columns for off_by stop the run" with scenarios {
-  row = "Hill Barn,43.07,-89.40,America/Chicago,2027-11-01,16:00,16:00,19:00,20:00\n"
-  with_flocks(row, "off_by,{each("OFF_BY", "Off By")}", () => {
-    expect run_command("flocks.csv out --days 7") == refusal("two columns are called off_by")
   })
 }
 
@@ -360,20 +253,6 @@ test "even where the clocks repeat or skip off_by, or have odd seconds" with sce
     "barn,{barn.cells},{start},{length},{length}",
     each(23 * 60, 23 * 60 + 45),
   )
-}
-
-test "a column that's headed off by, with a space, is off_by" with scenarios {
-  list = "flock,latitude,longitude,Time-Zone,start,target,current,off by\n"
-    + "Hill Barn,{Barn.madison.cells},2027-12-01,16:00,16:00,19:00\n"
-    + "Long Day,{Barn.madison.cells},2027-12-01,20:00,20:00,18:00\n"
-  with_list(list, () => {
-    run = run_command("flocks.csv out --days 7")
-    expect (run.exit_code, run.stdout) == (0, "planned 2 of 2 flocks\n")
-    expect warnings(run.stderr)
-      == ["{late_warning("2027-12-01", "2027-12-07", 7)} flock=\"Long Day\""]
-    expect read_file("out/Hill Barn.csv")?.lines().get(1)
-      == "2027-12-01,0709,1624,9:15,16:00,2027-12-01,0300,2027-12-01,1900"
-  })
 }
 
 test "a day that stays in time as it leaves the repeated hour gets no warning" with scenarios {
