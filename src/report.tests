@@ -95,7 +95,7 @@ pub fn stretch_lines(message: Str, saved: [SavedRow], happens: [Bool]) -> List<T
 }
 
 // Returns what the log should say about a flock's season, going by its saved file. The file can't
-// show a repeated time, so those come from the plan, which timer_file.tests compares with a timer.
+// show a repeated time, so those come from the plan, which replay.tests compares with a timer.
 fn season_lines(flock: flocks.Flock, file: Str) -> List<Text> {
   saved = saved_rows(file, :daily)
   limited = saved.map(day => day.lit_length() < flock.goal.target)

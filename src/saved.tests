@@ -1,7 +1,9 @@
-// Reads a saved schedule back, for every test that looks at its cells.
+// Writes a schedule and reads it back, for every test that looks at its cells.
 import csv
-import ./flocks { Timer }
+import ./flocks { Flock, Timer }
 import ./minutes { Length }
+import ./schedule
+import ./timer_file
 
 pub data SavedRow {
   date: Text,
@@ -33,4 +35,17 @@ pub fn SavedRow.natural_length(self) -> Length {
 
 pub fn SavedRow.lit_length(self) -> Length {
   minutes.parse_length(@lit) else panic("that's a length")
+}
+
+pub fn file_for(flock: Flock, days: Int) -> Text {
+  timer_file.format(schedule.plan(flock, days), flock.zone, flock.timer)
+}
+
+pub fn file_rows(flock: Flock, days: Int) -> List<Text> {
+  file_for(flock, days).lines()[1..].map(line => "{line}")
+}
+
+// Returns each row's `on` and `off`, as in 0300-1900.
+pub fn switch_times(flock: Flock, days: Int) -> List<Text> {
+  saved_rows(file_for(flock, days), flock.timer).map(row => "{row.on}-{row.off}")
 }
