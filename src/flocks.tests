@@ -1,5 +1,6 @@
 import server/scenarios { read_file, run_command, write_file }
-import ./main { count_days, late_warning, refusal, with_flocks, with_list }
+import ./main { count_days, refusal, with_flocks, with_list }
+import ./off_by { late_warning }
 import ./report { lines_of, warnings }
 import ./samples { Barn, Note, header, list_of, read_flock, read_flocks, with_cell }
 

@@ -1,9 +1,8 @@
 // These tests run the real main on a simulated machine.
 import server/scenarios { CommandResult, check_concurrent, read_file, run_command, write_file }
-import ./minutes
-import ./report { expect_log, lines_of, stretch_lines }
-import ./samples { AnyFlock, Barn, extended, header, list_of }
-import ./saved { saved_rows }
+import ./off_by { late_warning }
+import ./report { expect_log, lines_of }
+import ./samples { Barn, header, list_of }
 
 // Runs a test's commands on a machine whose flocks.csv is this list.
 pub fn with_list(list: [u8], scene: fn()) {
@@ -150,109 +149,6 @@ test "two runs that save one flock at once leave the whole schedule of either" w
   with_flocks(Barn.madison.row("2027-09-01", "16"), () => {
     check_concurrent("flocks.csv out --days 2", "flocks.csv out --days 3")
   })
-}
-
-const late_message = "warn: the lights go off later than off_by"
-
-pub fn late_warning(from: Str, to: Str, days: Int) -> Text {
-  "{late_message} from=\"{from}\" to=\"{to}\" days={days}"
-}
-
-test "lights that are off in time get no warning, and the settings are the moved ones"
-    with scenarios {
-  expect_log(Barn.madison.row("2027-11-01", "16", "16"), off_by: "19:00", days: 28, lines: [
-    `info: planned days=28 target_reached="2027-11-01"`,
-  ])
-  expect_log(
-    Barn.madison.row("2027-11-01", "16", "16"),
-    timer: "weekly",
-    off_by: "19:00",
-    days: 28,
-    lines: [`info: planned days=28 settings=1 target_reached="2027-11-01"`],
-  )
-  expect_log(
-    Barn.madison.row("2027-11-15", "16", "12"),
-    timer: "weekly",
-    off_by: "18:00",
-    days: 28,
-    lines: [
-      `info: hit the weekly limit from="2027-11-15" to="2027-12-12" days=28`,
-      `info: planned days=28 settings=4 target_reached=never`,
-    ],
-  )
-}
-
-test "it warns of lights that are stopped by solar midnight, the sun or a repeated hour"
-    with scenarios {
-  expect_log(Barn.madison.row("2027-12-01", "20", "20"), off_by: "18:00", days: 7, lines: [
-    late_warning("2027-12-01", "2027-12-07", 7),
-    `info: planned days=7 target_reached="2027-12-01"`,
-  ])
-  expect_log(Barn.madison.row("2027-04-01", "16", "16"), off_by: "19:27", days: 7, lines: [
-    late_warning("2027-04-04", "2027-04-07", 4),
-    `info: planned days=7 target_reached="2027-04-01"`,
-  ])
-  expect_log(Barn.madison.row("2027-11-07", "15:30", "15:30"), off_by: "17:00", days: 7, lines: [
-    late_warning("2027-11-07", "2027-11-07", 1),
-    `info: planned days=7 target_reached="2027-11-07"`,
-  ])
-}
-
-test "a setting is late on all its days, but lights that stay off never are" with scenarios {
-  expect_log(
-    Barn.madison.row("2027-04-01", "16", "16"),
-    timer: "weekly",
-    off_by: "19:27",
-    days: 7,
-    lines: [
-      late_warning("2027-04-01", "2027-04-07", 7),
-      `info: planned days=7 settings=1 target_reached="2027-04-01"`,
-    ],
-  )
-  expect_log(Barn.fen.row("2027-07-12", "16"), timer: "weekly", off_by: "19:00", days: 14, lines: [
-    late_warning("2027-07-23", "2027-07-25", 3),
-    `warn: the timer needs setting in midweek date="2027-07-23"`,
-    `info: planned days=14 settings=2 target_reached="2027-07-12"`,
-  ])
-}
-
-// Reads a saved file as a keeper would, and returns the warnings that its late rows call for.
-fn late_lines(file: Str, off_by: Int) -> List<Text> {
-  rows = saved_rows(file, :daily)
-  late = rows.map(row => {
-    not row.off.is_empty() and "{row.off_date} {row.off}" > "{row.date} {minutes.to_hhmm(off_by)}"
-  })
-
-  stretch_lines(late_message, rows, late)
-}
-
-fn expect_late_rows_are_logged(row: Str, off_by: flocks.OffBy) {
-  with_flocks(extended(row, minutes.format_length(off_by)), "off_by", () => {
-    log = lines_of("barn", run_command("flocks.csv out").stderr)
-    file = read_file("out/barn.csv") else panic("it was planned")
-    expect log.filter(line => line.contains("off_by")) == late_lines(file, off_by)
-  })
-}
-
-test "the log warns of just the late rows in the saved file" (
-  any_flock: AnyFlock,
-  off_by: flocks.OffBy,
-) with scenarios {
-  expect_late_rows_are_logged(any_flock.row("barn"), off_by)
-}
-
-test "even where the clocks repeat or skip off_by, or have odd seconds" with scenarios {
-  (barn, start) = each(
-    (Barn.cairo, "2027-01-01"),
-    (Barn.nuuk, "2027-01-01"),
-    (Barn.monrovia, "1971-06-01"),
-    (Barn.samoa, "2011-06-01"),
-  )
-  length = each("20", "22:30", "23:45", "24")
-  expect_late_rows_are_logged(
-    "barn,{barn.cells},{start},{length},{length}",
-    each(23 * 60, 23 * 60 + 45),
-  )
 }
 
 test "a day that stays in time as it leaves the repeated hour gets no warning" with scenarios {

@@ -1,8 +1,9 @@
 // What the log tells the office, by running the real main. off_by.tests has the late days.
 import time
 import server/scenarios { read_file, run_command, write_file }
-import ./main { late_warning, with_flocks, with_list }
+import ./main { with_flocks, with_list }
 import ./minutes
+import ./off_by { late_warning }
 import ./samples {
   AnyFlock, AwkwardBarn, Barn, awkward_barns, extended, header, list_of, read_flocks,
 }

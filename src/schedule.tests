@@ -3,7 +3,6 @@ import ./day { with_lights, with_slide }
 import ./flocks { OffBy, Timer }
 import ./goal { Goal }
 import ./minutes
-import ./off_by { goes_off_late }
 import ./repeated_hour { switches_at_repeated_time }
 import ./samples {
   AnyFlock, AwkwardBarn, Barn, awkward_barns, barns_whose_clocks_change, on_weekly_timer,
@@ -119,7 +118,7 @@ test "on a weekly timer the autumn flock starts with added light, and gains it a
   expect days[77..].all(day => day.lit() == 960)
 }
 
-type UpToAYear = Int where 1 <= it <= 365
+pub type UpToAYear = Int where 1 <= it <= 365
 
 test "a shorter season has the same settings" (any_flock: AnyFlock, days: UpToAYear) {
   flock = on_weekly_timer(any_flock.flock())
@@ -269,40 +268,6 @@ test "and where off_by has the lights come on, or go off, around a repeated hour
     for off_by in 12 * 60..24 * 60 by 25 {
       goal = Goal { target: length, current: length }
       expect_plan_matches_model(Flock { ..flock, goal, off_by }, 4)
-    }
-  }
-}
-
-test "a season with off_by can begin and end with the calendar" {
-  flock = Barn.kiritimati.flock(each("0000-01-02", "9999-12-28"), "16", current: "16")
-  timed = with_off_by(Flock { ..flock, timer: each(Timer.all) }, "19:00")
-  expect plan(timed, 3).all(day => not goes_off_late(day, 19 * 60, flock.zone))
-}
-
-test "off_by changes no day's length, and --days changes no day" (
-  any_flock: AnyFlock,
-  timer: Timer,
-  off_by: OffBy,
-  days: UpToAYear,
-) {
-  flock = Flock { ..any_flock.flock(), timer, off_by }
-  planned = plan(flock, days)
-  expect planned == plan(flock, 400)[..days]
-  expect planned.map(day => day.lit())
-    == plan(Flock { ..flock, off_by: none }, days).map(day => day.lit())
-}
-
-// A keeper who sets the timer by hand shouldn't have to do so in midweek for off_by's sake.
-test "while the clocks stay as they are, off_by splits no setting" (
-  any_flock: AnyFlock,
-  off_by: OffBy,
-) {
-  flock = Flock { ..on_weekly_timer(any_flock.flock()), zone: Zone.new_utc() }
-  (unmoved, moved) = (plan(flock, 365), plan(Flock { ..flock, off_by }, 365))
-  for i in 1..365 {
-    if i % 7 != 0 and unmoved[i].lights == unmoved[i - 1].lights {
-      expect moved[i].lights == moved[i - 1].lights
-        or not (moved[i].has_switches() and moved[i - 1].has_switches())
     }
   }
 }

@@ -1,8 +1,6 @@
 import ./flocks { Flock }
-import ./goal { Goal }
 import ./samples { Barn, on_weekly_timer, with_off_by }
 import ./saved { file_for, file_rows, switch_times }
-import ./schedule
 
 test "the times follow the clocks when they change, and the day's length doesn't" {
   flock = Barn.madison.flock("2027-11-06", "16", current: "16")
@@ -86,32 +84,6 @@ test "a switch that's moved out of a repeated hour has a row for that one day" {
   ]
 }
 
-test "off_by moves the lights earlier, to that time on the barn's clocks" {
-  flock = with_off_by(Barn.madison.flock("2027-11-01", "16", current: "16"), "19:00")
-  expect switch_times(flock, 28) == List.filled(28, "0300-1900")
-}
-
-test "it leaves lights that are already off by then" {
-  flock = Barn.madison.flock("2027-11-06", "16", current: "16")
-  expect switch_times(with_off_by(flock, "20:40"), 2) == ["0440-2040", "0341-1941"]
-  expect file_for(with_off_by(flock, each("20:41", "23:59")), 2) == file_for(flock, 2)
-}
-
-test "the lights stop moving when they come on at solar midnight" {
-  flock = with_off_by(Barn.madison.flock("2027-12-01", "20", current: "20"), "18:00")
-  expect file_rows(flock, 7)[0] == "2027-12-01,0709,1624,9:15,20:00,2027-11-30,2358,2027-12-01,1958"
-}
-
-test "or when they go off at sunset" {
-  flock = with_off_by(Barn.madison.flock("2027-09-01", "16", current: "16"), "19:00")
-  expect file_rows(flock, 1) == ["2027-09-01,0621,1933,13:12,16:00,2027-09-01,0333,2027-09-01,1933"]
-}
-
-test "lights that would go off after midnight are moved back to their own date" {
-  flock = with_off_by(Barn.kashgar.flock("2027-12-01", "20", current: "20"), "23:30")
-  expect file_rows(flock, 1)[0].ends_with(",20:00,2027-12-01,0330,2027-12-01,2330")
-}
-
 test "only then is a switch moved out of a repeated hour, to the nearer end that's in time" {
   // These would have come on at 01:15 and 01:45, after the clocks went back from 02:00 to 01:00.
   flock = Barn.madison.flock("2027-11-07", "17", current: "17")
@@ -123,51 +95,6 @@ test "or just to the nearer end, if the day is late anyway" {
   // These would have come on at 01:43, and gone off at sunset.
   flock = Barn.madison.flock("2027-11-07", "15", current: "15")
   expect switch_times(with_off_by(flock, "16:00"), 1) == ["0200-1700"]
-}
-
-test "the file has the very time of off_by, even on clocks with odd seconds" {
-  flock = Barn.monrovia.flock("1972-01-01", "16", "16")
-  expect switch_times(with_off_by(flock, "19:00"), 14).all(times => times.ends_with("-1900"))
-}
-
-fn weekly_times(flock: Flock, off_by: Str, days: Int) -> List<Text> {
-  switch_times(with_off_by(on_weekly_timer(flock), off_by), days)
-}
-
-test "a weekly timer that keeps to off_by needs no new row when the clocks change" {
-  flock = on_weekly_timer(Barn.madison.flock("2027-11-01", "16", current: "16"))
-  expect file_rows(with_off_by(flock, "19:00"), 28)
-    == ["2027-11-01,0732,1750,10:18,16:00,2027-11-01,0300,2027-11-01,1900,2027-11-28"]
-}
-
-test "its day grows in the morning once it reaches off_by" {
-  expect weekly_times(Barn.madison.flock("2027-11-15", "16", current: "12"), "18:00", 28)
-    == ["0535-1750", "0529-1759", "0515-1800", "0500-1800"]
-}
-
-test "a setting's days stop together at their latest sunset, even one that's past the season" {
-  flock = Barn.madison.flock("2027-04-01", "16", current: "16")
-  expect schedule.plan(flock, 7).map(day => hhmm(day.clock_at(day.daylight.to, flock.zone)))
-    == ["1924", "1926", "1927", "1928", "1929", "1930", "1931"]
-  expect weekly_times(flock, each("18:00", "19:27"), each(1, 7)) == ["0331-1931"]
-  expect weekly_times(flock, "19:27", 14) == ["0331-1931", "0339-1939"]
-}
-
-test "when the clocks change, the days on each side have their own latest sunset" {
-  flock = Barn.madison.flock("2027-11-01", "16", current: "16")
-  expect weekly_times(flock, "16:45", 7) == ["0150-1750", "0145-1645"]
-}
-
-test "lights that stay off aren't moved" {
-  flock = Barn.fen.flock("2027-07-12", "16:00")
-  expect weekly_times(flock, "19:00", 11) == ["-"]
-}
-
-test "the polar night has no sunset to stop the lights, even before solar noon, here at 13:27" {
-  flock = Barn.utqiagvik.flock("2027-12-15", "8", "8")
-  expect switch_times(with_off_by(flock, "12:30"), 2) == ["0430-1230", "0430-1230"]
-  expect weekly_times(flock, "12:30", 14) == ["0430-1230"]
-  expect weekly_times(Flock { ..flock, goal: Goal { target: 0 } }, "12:30", 14) == ["-"]
 }
 
 test "nor do they go back to noon to get out of a repeated hour" {
