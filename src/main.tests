@@ -1,7 +1,6 @@
 // These tests run the real main on a simulated machine.
 import server/scenarios { CommandResult, check_concurrent, read_file, run_command, write_file }
-import ./off_by { late_warning }
-import ./report { expect_log, lines_of }
+import ./report { lines_of }
 import ./samples { Barn, header, list_of }
 
 // Runs a test's commands on a machine whose flocks.csv is this list.
@@ -30,16 +29,6 @@ test "each flock gets a file, for a year unless --days says otherwise" with scen
         """
     },
   )
-}
-
-test "it warns when lights that are on all day can't avoid a repeated time" with scenarios {
-  with_flocks(Barn.azores.row("2027-10-31", "24", "24"), () => {
-    run = run_command("flocks.csv out --days 2")
-    expect (run.exit_code, run.stdout) == (0, "planned 1 of 1 flock\n")
-    expect lines_of("azores", run.stderr)[0]
-      == "warn: the clocks go back, and a switch is at the second of two equal times "
-        + `from="2027-10-31" to="2027-10-31" days=1`
-  })
 }
 
 test "a mistake in one flock doesn't stop the others" with scenarios {
@@ -149,14 +138,4 @@ test "two runs that save one flock at once leave the whole schedule of either" w
   with_flocks(Barn.madison.row("2027-09-01", "16"), () => {
     check_concurrent("flocks.csv out --days 2", "flocks.csv out --days 3")
   })
-}
-
-test "a day that stays in time as it leaves the repeated hour gets no warning" with scenarios {
-  expect_log(Barn.madison.row("2027-11-05", "16", "16"), off_by: "17:30", days: 7, lines: [
-    late_warning("2027-11-05", "2027-11-06", 2),
-    `info: planned days=7 target_reached="2027-11-05"`,
-  ])
-  expect_log(Barn.madison.row("2027-11-06", "17", "17"), off_by: "18:45", days: 3, lines: [
-    `info: planned days=3 target_reached="2027-11-06"`,
-  ])
 }

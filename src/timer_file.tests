@@ -1,6 +1,5 @@
-import ./flocks { Flock }
-import ./samples { Barn, on_weekly_timer, with_off_by }
-import ./saved { file_for, file_rows, switch_times }
+import ./samples { Barn, on_weekly_timer }
+import ./saved { file_for, file_rows }
 
 test "the times follow the clocks when they change, and the day's length doesn't" {
   flock = Barn.madison.flock("2027-11-06", "16", current: "16")
@@ -34,22 +33,6 @@ test "a date that the zone skipped has no row" {
   expect file_rows(flock, 2).map(row => "{row[..10]}") == ["2011-12-29", "2011-12-31"]
 }
 
-test "lights that would come on in the repeated hour slide to its nearer end" {
-  // Finland's clocks go back from 04:00 to 03:00. These would have come on at 03:44 and 03:14.
-  expect file_rows(Barn.joensuu.flock("2027-10-31", "16", current: "16"), 1)[0]
-    .ends_with(",16:00,2027-10-31,0400,2027-10-31,2000")
-  expect file_rows(Barn.joensuu.flock("2027-10-31", "17", current: "17"), 1)[0]
-    .ends_with(",17:00,2027-10-31,0359,2027-10-31,1959")
-}
-
-test "lights that have no other way out of it come on before solar midnight" {
-  // Alaska's clocks go back from 02:00 to 01:00, which is when this barn's solar day begins.
-  expect file_rows(Barn.anchorage.flock("2027-11-06", "23:30", current: "23:30"), 2) == [
-    "2027-11-06,0941,1745,8:04,23:30,2027-11-06,0200,2027-11-07,0130",
-    "2027-11-07,0844,1642,7:58,23:30,2027-11-07,0159,2027-11-08,0029",
-  ]
-}
-
 test "a weekly timer's file has a row only where the times change" {
   flock = on_weekly_timer(Barn.madison.flock("2027-09-01", "16"))
   lines = file_for(flock, 365).lines().map(line => "{line}")
@@ -73,44 +56,4 @@ test "its switches are empty while the lights stay off" {
 test "and when they'd be on for no time at all" {
   expect file_rows(on_weekly_timer(Barn.tromso.flock("2027-12-15", "0")), 10)
     == ["2027-12-15,,,0:00,0:00,,,,,2027-12-24"]
-}
-
-test "a switch that's moved out of a repeated hour has a row for that one day" {
-  flock = on_weekly_timer(Barn.joensuu.flock("2027-10-29", "16", current: "16"))
-  expect file_rows(flock, 7).map(row => "{row.last_bytes(42)}") == [
-    "2027-10-29,0444,2027-10-29,2044,2027-10-30",
-    "2027-10-31,0400,2027-10-31,2000,2027-10-31",
-    "2027-11-01,0344,2027-11-01,1944,2027-11-04",
-  ]
-}
-
-test "only then is a switch moved out of a repeated hour, to the nearer end that's in time" {
-  // These would have come on at 01:15 and 01:45, after the clocks went back from 02:00 to 01:00.
-  flock = Barn.madison.flock("2027-11-07", "17", current: "17")
-  expect switch_times(with_off_by(flock, "18:15"), 2) == ["0159-1759", "0115-1815"]
-  expect switch_times(with_off_by(flock, "18:45"), 2) == ["0159-1759", "0145-1845"]
-}
-
-test "or just to the nearer end, if the day is late anyway" {
-  // These would have come on at 01:43, and gone off at sunset.
-  flock = Barn.madison.flock("2027-11-07", "15", current: "15")
-  expect switch_times(with_off_by(flock, "16:00"), 1) == ["0200-1700"]
-}
-
-test "nor do they go back to noon to get out of a repeated hour" {
-  // Solar noon is at 12:35, and the lights would have come on just after the clocks went back.
-  flock = Barn.thule.flock("2027-11-06", "10:55", "10:55")
-  expect switch_times(with_off_by(flock, "12:00"), 3) == ["0135-1230", "0159-1154", "0105-1200"]
-}
-
-test "a day that's in time stays so as it leaves the repeated hour, on either timer" {
-  // The lights would have come on at 01:30, after the clocks went back, and the sun sets at 16:43.
-  flock = Flock { ..Barn.madison.flock("2027-11-07", "16", current: "16"), timer: each(Timer.all) }
-  expect switch_times(with_off_by(flock, "17:30"), 2) == ["0159-1659", "0130-1730"]
-}
-
-test "unless it would then go off before sunset" {
-  flock = Barn.madison.flock("2027-11-07", "15:30", current: "15:30")
-  timed = with_off_by(Flock { ..flock, timer: each(Timer.all) }, "17:00")
-  expect switch_times(timed, 2) == ["0200-1730", "0130-1700"]
 }

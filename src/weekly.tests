@@ -54,8 +54,8 @@ test "in the polar night the light grows around noon" {
     == lit_for(7, 713, 728) + lit_for(7, 705, 735)
 }
 
-// A slow model, from the ticket's words. It returns the plan with one more setting, which ends
-// before `end`, or none if that isn't allowed.
+// A slow model of "A weekly timer's settings" in NOTES.md. It returns the plan with one more
+// setting, which ends before `end`, or none if that isn't allowed.
 fn with_setting(
   plan: [Lighting],
   end: Int,
