@@ -5,12 +5,12 @@ fn season(days: Int, natural_at_start: Int, daily_change: Int, goal: Goal) -> Li
   copy lit_lengths(natural, goal)[7..]
 }
 
-test "the day grows a little each day, and stops at the target" {
+test "on a daily timer the day grows a little each day, and stops at the target" {
   expect season(13, 600, 0, Goal { target: 620 })
     == [600, 602, 604, 606, 608, 610, 612, 615, 617, 619, 620, 620, 620]
 }
 
-test "in autumn it starts from the start date's natural day, and not from last week's" {
+test "in autumn the climb starts from the start date's natural day, and not from last week's" {
   expect season(9, 600, -4, Goal { target: 960 }) == [600, 602, 604, 606, 608, 610, 612, 615, 617]
 }
 

@@ -31,7 +31,7 @@ test "spaces are ignored around a quoted cell too" {
   expect (flock.name, flock.zone.name()) == ("Hill, east", "America/Chicago")
 }
 
-test "and so are the no-break spaces that come with text from a web page" {
+test "no-break spaces around a cell are ignored, as they come with text from a web page" {
   expect read_flock("Hill\u{a0},0,0,UTC,2027-09-01,16,").name == "Hill"
   expect read_flock("a,43\u{a0},0,UTC,2027-09-01,16,").place.latitude == 43.0
   expect read_flock("\u{a0},0,0,UTC,2027-09-01,16,") fails Mistake.name
@@ -172,7 +172,7 @@ test "a timer is daily unless its column says weekly" {
   expect read_timer(each("weekly", "Weekly", " wEEKLY "), column: each(0..=7)) == :weekly
 }
 
-test "any other timer is a mistake" {
+test "a timer that isn't empty, daily or weekly is a mistake" {
   expect read_timer(each("monthly", "week", "weekly timer", "7")) fails Mistake.timer
 }
 
@@ -246,7 +246,7 @@ test "an empty row may come before the header" {
   expect entries.map(entry => (entry.line, entry.flock().name)) == [(3, "a")]
 }
 
-test "a heading may not, even as a space around it, or where it hides a column" {
+test "a heading may not have a line break, even around it or where it hides a column" {
   expect read_entries(
     each(
       "\n\"Our\nnotes\",{header}",
@@ -261,7 +261,7 @@ test "columns that aren't used may share a heading" {
   expect entries.map(entry => entry.flock().name) == ["a"]
 }
 
-test "but those that are used may not" {
+test "columns that are used may not share a heading" {
   expect read_entries(list_of("", " Target")) fails RepeatedColumn { name: "target" }
 }
 
@@ -497,7 +497,7 @@ test "whatever slips are made in some rows, the others are read" (slips_by_row: 
   expect_others_are_read(slips_by_row)
 }
 
-test "unless a slip turns one flock's name into another's" {
+test "a slip that turns one flock's name into another's refuses just those two" {
   var slips_by_row = List.filled(10, List<Slip>())
   slips_by_row.push([Slip { at: 5, removed: 1, typed: :nothing }])  // barn-10-a becomes barn-0-a.
   expect_others_are_read(slips_by_row)

@@ -228,7 +228,8 @@ test "a timer that knows only the time of day, set as README.md says, gives each
   _ = expect_hand_set_timers_work(rows.join(""), 366, bedtime)
 }
 
-test "however long the day is, and with nobody up as the clocks change" with scenarios {
+test "a timer that's set by hand lights a day of any length, with nobody up as clocks change"
+    with scenarios {
   barn = each(barns_whose_clocks_change)
   change = barn.clock_change(each(Change.all))
   var rows = ""
@@ -245,7 +246,8 @@ test "however long the day is, and with nobody up as the clocks change" with sce
   }
 }
 
-test "and where the clocks are odd, or the lights stop, start or move a long way" with scenarios {
+test "a timer that's set by hand copes with odd clocks, and lights that stop, start or move far"
+    with scenarios {
   row = each(
     extended(Barn.samoa.row("2011-12-20", "24", "24"), "weekly,"),
     extended(Barn.monrovia.row("1971-12-20", "24", "24"), "weekly,"),

@@ -48,7 +48,8 @@ test "a mistake in one flock doesn't stop the others" with scenarios {
   })
 }
 
-test "nor does a row that leaves off its last comma, or has a stray quote" with scenarios {
+test "a row that leaves off its last comma, or has a stray quote, doesn't stop the others"
+    with scenarios {
   rows = "A,43,-89,America/Chicago,2027-09-01,16\n\""
     + Barn.quito.row("2027-09-01", "16")
     + Barn.otago.row("2027-03-01", "15")
@@ -64,7 +65,8 @@ test "nor does a row that leaves off its last comma, or has a stray quote" with 
   })
 }
 
-test "nor does a letter that isn't UTF-8, which matters only in a cell that's used" with scenarios {
+test "a letter that isn't UTF-8 refuses just its own flock, and only in a cell that's used"
+    with scenarios {
   o_slash: List<u8> = [0xf8]  // ø in Latin-1.
   rest = ",59.9,10.7,Europe/Oslo,2027-09-01,16,,"
   list =
@@ -78,7 +80,7 @@ test "nor does a letter that isn't UTF-8, which matters only in a cell that's us
   })
 }
 
-test "nor does a file that can't be saved" with scenarios {
+test "a file that can't be saved doesn't stop the other flocks" with scenarios {
   with_flocks(Barn.madison.row("2027-09-01", "16") + Barn.otago.row("2027-03-01", "15"), () => {
     write_file("out/madison.csv/in the way", "")
     run = run_command("flocks.csv out")

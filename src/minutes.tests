@@ -8,7 +8,7 @@ test "every minute is written as two digits of hours and two of minutes" {
   }
 }
 
-test "other text isn't a time for the timer" {
+test "text that isn't four digits from 0000 to 2359 isn't a time for the timer" {
   expect from_hhmm(each("", "545", "05450", "2400", "0560", "5:45", "+545", " 545", "éé")) is none
 }
 
@@ -23,7 +23,7 @@ test "every length reads back" {
   for length in 0..=1440 { expect parse_length(format_length(length)) == length }
 }
 
-test "other text isn't a length" {
+test "text that isn't hours, or hours and minutes, up to 24:00 isn't a length" {
   expect parse_length(each("", ":30", "16:", "16:5", "16:60", "16.5", "-1", "16:00:00")) is none
   expect parse_length(each("24:01", "25", "1600", "9223372036854775807")) is none
 }

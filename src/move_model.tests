@@ -1,5 +1,5 @@
 // A slow model of the move for off_by and the move out of a repeated hour, from their sections of
-// NOTES.md. It shares no code with off_by.stet or repeated_hour.stet, which it checks.
+// NOTES.md. Keep it apart from off_by.stet and repeated_hour.stet, which it checks.
 import time
 import zone { Zone }
 import ./day { Day, with_lights, with_slide }
@@ -100,14 +100,14 @@ test "off_by moves any flock's lights as the model does" (
   expect_plan_matches_model(Flock { ..any_flock.flock(), timer, off_by }, days)
 }
 
-test "and the awkward barns' lights, as their clocks change" {
+test "off_by moves the awkward barns' lights as the model does, as their clocks change" {
   length = each("14", "21")
   flock = each(awkward_barns).flock(each("2027-03-10", "2027-10-01"), length, current: length)
   timed = Flock { ..flock, timer: each(Timer.all) }
   expect_plan_matches_model(with_off_by(timed, each("12:00", "18:00", "23:30")), 45)
 }
 
-test "and where the clocks repeat or skip off_by, skip a date, or have odd seconds" {
+test "the model agrees where the clocks repeat or skip off_by, skip a date, or have odd seconds" {
   (barn, start) = each(
     (Barn.cairo, "2027-10-25"),
     (Barn.nuuk, "2027-03-24"),
@@ -121,7 +121,7 @@ test "and where the clocks repeat or skip off_by, skip a date, or have odd secon
   expect_plan_matches_model(with_off_by(timed, each("12:00", "22:59", "23:00", "23:45")), 10)
 }
 
-test "and where off_by has the lights come on, or go off, around a repeated hour" {
+test "the model agrees where off_by has the lights come on, or go off, around a repeated hour" {
   barn = each(barns_whose_clocks_change)
   change = barn.clock_change(:back)
   start = time.date(change - 48h)

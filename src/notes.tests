@@ -11,7 +11,7 @@ fn several_lines_warning(line: Int, last_line: Int) -> Text {
     + " line={line} last_line={last_line}"
 }
 
-test "it warns of a row whose note may hide a flock" with scenarios {
+test "the log warns of a row whose note may hide a flock" with scenarios {
   rows = "North{details}\"old barn\nSouth{details}vent, 12\"\nWest{details}\n"
   with_flocks(rows, "notes", () => {
     run = run_command("flocks.csv out --days 2")
@@ -20,7 +20,7 @@ test "it warns of a row whose note may hide a flock" with scenarios {
   })
 }
 
-test "and of any other row that takes several lines, whether it's planned or refused"
+test "the log warns of any row that takes several lines, whether it's planned or refused"
     with scenarios {
   rows = "North{details}\"one line, quoted\"\n"
     + "South{details}\"new roof\n\ncall first\"\n"
@@ -40,7 +40,7 @@ test "and of any other row that takes several lines, whether it's planned or ref
   })
 }
 
-test "but not of an empty one, above the header or below it" with scenarios {
+test "an empty row of several lines gets no warning, above the header or below it" with scenarios {
   empty = each("\n,,,,,,,\n", ",,,,,,,\"\n\"\n")
   with_list(empty + list_of("{empty}West{details}\n", "\"notes, if any\""), () => {
     run = run_command("flocks.csv out --days 2")
@@ -113,8 +113,10 @@ test "whatever the notes, the log accounts for every line that isn't empty" (lis
   })
 }
 
-test "whatever their heading, it does so or the run stops" (list: NotedList, heading: Note)
-    with scenarios {
+test "whatever the notes' heading, the log accounts for every line, or the run stops" (
+  list: NotedList,
+  heading: Note,
+) with scenarios {
   text = list.text(heading.cell)
   with_list(text, () => {
     run = run_command("flocks.csv out --days 1")

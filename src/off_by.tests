@@ -21,11 +21,11 @@ test "the deadline follows the clocks" {
   expect half_past_eleven("America/Chicago", "2027-11-07") == "2027-11-07 23:30 -0600"
 }
 
-test "it's the first of two equal times, as when Egypt's clocks go back from midnight" {
+test "the deadline is the first of two equal times, as when Egypt's clocks go back" {
   expect half_past_eleven("Africa/Cairo", "2027-10-28") == "2027-10-28 23:30 +0300"
 }
 
-test "it's just before a jump, as when Greenland's clocks go from 23:00 to midnight" {
+test "a skipped deadline is just before the jump, as in Greenland at 23:00" {
   expect half_past_eleven("America/Nuuk", "2027-03-27") == "2027-03-27 22:59 -0200"
 }
 
@@ -36,18 +36,18 @@ test "off_by moves the lights earlier, to that time on the barn's clocks" {
   expect switch_times(flock, 28) == List.filled(28, "0300-1900")
 }
 
-test "it leaves lights that are already off by then" {
+test "off_by leaves lights that are already off by then" {
   flock = Barn.madison.flock("2027-11-06", "16", current: "16")
   expect switch_times(with_off_by(flock, "20:40"), 2) == ["0440-2040", "0341-1941"]
   expect file_for(with_off_by(flock, each("20:41", "23:59")), 2) == file_for(flock, 2)
 }
 
-test "the lights stop moving when they come on at solar midnight" {
+test "off_by stops moving the lights when they come on at solar midnight" {
   flock = with_off_by(Barn.madison.flock("2027-12-01", "20", current: "20"), "18:00")
   expect file_rows(flock, 7)[0] == "2027-12-01,0709,1624,9:15,20:00,2027-11-30,2358,2027-12-01,1958"
 }
 
-test "or when they go off at sunset" {
+test "off_by stops moving the lights when they go off at sunset" {
   flock = with_off_by(Barn.madison.flock("2027-09-01", "16", current: "16"), "19:00")
   expect file_rows(flock, 1) == ["2027-09-01,0621,1933,13:12,16:00,2027-09-01,0333,2027-09-01,1933"]
 }
@@ -74,7 +74,7 @@ test "a weekly timer that keeps to off_by needs no new row when the clocks chang
     == ["2027-11-01,0732,1750,10:18,16:00,2027-11-01,0300,2027-11-01,1900,2027-11-28"]
 }
 
-test "its day grows in the morning once it reaches off_by" {
+test "a weekly timer's day grows in the morning once it reaches off_by" {
   expect weekly_times(Barn.madison.flock("2027-11-15", "16", current: "12"), "18:00", 28)
     == ["0535-1750", "0529-1759", "0515-1800", "0500-1800"]
 }
@@ -88,12 +88,12 @@ test "a setting's days stop together at their latest sunset, even one that's pas
   expect weekly_times(flock, "19:27", 14) == ["0331-1931", "0339-1939"]
 }
 
-test "when the clocks change, the days on each side have their own latest sunset" {
+test "a setting's days on each side of a clock change stop at their own latest sunset" {
   flock = Barn.madison.flock("2027-11-01", "16", current: "16")
   expect weekly_times(flock, "16:45", 7) == ["0150-1750", "0145-1645"]
 }
 
-test "lights that stay off aren't moved" {
+test "off_by doesn't move lights that stay off" {
   flock = Barn.fen.flock("2027-07-12", "16:00")
   expect weekly_times(flock, "19:00", 11) == ["-"]
 }
@@ -173,7 +173,7 @@ test "lights that are off in time get no warning, and the settings are the moved
   )
 }
 
-test "it warns of lights that are stopped by solar midnight, the sun or a repeated hour"
+test "the log warns of lights kept late by solar midnight, the sun or a repeated hour"
     with scenarios {
   expect_log(Barn.madison.row("2027-12-01", "20", "20"), off_by: "18:00", days: 7, lines: [
     late_warning("2027-12-01", "2027-12-07", 7),
@@ -230,7 +230,8 @@ test "the log warns of just the late rows in the saved file" (any_flock: AnyFloc
   expect_late_rows_are_logged(any_flock.row("barn"), off_by)
 }
 
-test "even where the clocks repeat or skip off_by, or have odd seconds" with scenarios {
+test "the log's late rows are right where clocks repeat or skip off_by, or have odd seconds"
+    with scenarios {
   (barn, start) = each(
     (Barn.cairo, "2027-01-01"),
     (Barn.nuuk, "2027-01-01"),

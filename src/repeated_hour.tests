@@ -15,7 +15,7 @@ test "lights that would come on in the repeated hour slide to its nearer end" {
     .ends_with(",17:00,2027-10-31,0359,2027-10-31,1959")
 }
 
-test "lights that have no other way out of it come on before solar midnight" {
+test "lights that have no other way out of the repeated hour come on before solar midnight" {
   // Alaska's clocks go back from 02:00 to 01:00, which is when this barn's solar day begins.
   expect file_rows(Barn.anchorage.flock("2027-11-06", "23:30", current: "23:30"), 2) == [
     "2027-11-06,0941,1745,8:04,23:30,2027-11-06,0200,2027-11-07,0130",
@@ -45,7 +45,7 @@ test "lights that stay off have no switch in a repeated hour, even if the sun ri
   expect not switches_at_repeated_time(schedule.plan(on_weekly_timer(flock), 1)[0], flock.zone)
 }
 
-test "it warns when lights that are on all day can't avoid a repeated time" with scenarios {
+test "the log warns when lights that are on all day can't avoid a repeated time" with scenarios {
   with_flocks(Barn.azores.row("2027-10-31", "24", "24"), () => {
     run = run_command("flocks.csv out --days 2")
     expect (run.exit_code, run.stdout) == (0, "planned 1 of 1 flock\n")
@@ -57,14 +57,14 @@ test "it warns when lights that are on all day can't avoid a repeated time" with
 
 // With off_by, which moves the lights first.
 
-test "only then is a switch moved out of a repeated hour, to the nearer end that's in time" {
+test "after off_by's move, a switch leaves the repeated hour by the nearer end that's in time" {
   // These would have come on at 01:15 and 01:45, after the clocks went back from 02:00 to 01:00.
   flock = Barn.madison.flock("2027-11-07", "17", current: "17")
   expect switch_times(with_off_by(flock, "18:15"), 2) == ["0159-1759", "0115-1815"]
   expect switch_times(with_off_by(flock, "18:45"), 2) == ["0159-1759", "0145-1845"]
 }
 
-test "or just to the nearer end, if the day is late anyway" {
+test "a day that's late anyway leaves the repeated hour by its nearer end" {
   // These would have come on at 01:43, and gone off at sunset.
   flock = Barn.madison.flock("2027-11-07", "15", current: "15")
   expect switch_times(with_off_by(flock, "16:00"), 1) == ["0200-1700"]
@@ -76,13 +76,13 @@ test "a day that's in time stays so as it leaves the repeated hour, on either ti
   expect switch_times(with_off_by(flock, "17:30"), 2) == ["0159-1659", "0130-1730"]
 }
 
-test "unless it would then go off before sunset" {
+test "leaving the repeated hour makes a day late if staying in time would cut into the daylight" {
   flock = Barn.madison.flock("2027-11-07", "15:30", current: "15:30")
   timed = with_off_by(Flock { ..flock, timer: each(Timer.all) }, "17:00")
   expect switch_times(timed, 2) == ["0200-1730", "0130-1700"]
 }
 
-test "nor do they go back to noon to get out of a repeated hour" {
+test "in the polar night, lights that off_by moved before noon needn't go back to it as they slide" {
   // Solar noon is at 12:35, and the lights would have come on just after the clocks went back.
   flock = Barn.thule.flock("2027-11-06", "10:55", "10:55")
   expect switch_times(with_off_by(flock, "12:00"), 3) == ["0135-1230", "0159-1154", "0105-1200"]

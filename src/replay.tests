@@ -109,7 +109,7 @@ type UpTo23Hours = Int where 1 <= it <= 23 * 60
 
 // Lights that are on for longer may have no room to avoid a repeated time. repeated_hour.tests has
 // that case.
-test "a timer that follows the file switches at the planned moments" (
+test "a daily timer that follows the file switches at the planned moments" (
   barn: AwkwardBarn,
   target: UpTo23Hours,
 ) {
@@ -124,12 +124,14 @@ test "a timer that follows the file switches at the planned moments" (
   )
 }
 
-test "so it does for any flock, except on the days that the log warns of" (any_flock: AnyFlock) {
+test "any flock's daily timer switches as planned, except on the days that the log warns of" (
+  any_flock: AnyFlock,
+) {
   flock = any_flock.flock()
   expect_file_follows(schedule.plan(flock, 365), flock)
 }
 
-test "and in the odd cases: no room to slide, clocks with odd seconds, the calendar's ends" {
+test "a daily file is right with no room to slide, with odd seconds, and at the calendar's ends" {
   flock = read_flock(
     each(
       Barn.troll.row("2027-10-20", "16"),
@@ -252,14 +254,14 @@ test "a weekly timer that's set by the file keeps the rules on every day" (any_f
   expect_set_timer_keeps_the_rules(on_weekly_timer(any_flock.flock()), 365)
 }
 
-test "so it does in the awkward barns, whenever the season starts" {
+test "a weekly timer keeps the rules in the awkward barns, whenever the season starts" {
   start = "2027-{each(1..=12).zero_pad(2)}-11"
   (target, current) = each(("16", ""), ("14", "18"), ("24", "23"))
   flock = each(awkward_barns).flock(start, target, current)
   expect_set_timer_keeps_the_rules(on_weekly_timer(flock), 365)
 }
 
-test "and where the clocks are odd, or leave no room to slide" {
+test "a weekly timer keeps the rules where the clocks are odd, or leave no room to slide" {
   flock = read_flock(
     each(
       Barn.troll.row("2027-10-20", "22", "22"),
@@ -289,13 +291,13 @@ test "with off_by, either timer keeps the rules, and is late only on days that t
   expect_either_timer_keeps_the_rules(Flock { ..any_flock.flock(), off_by }, 365)
 }
 
-test "that goes for the awkward barns too" {
+test "with off_by, either timer keeps the rules in the awkward barns" {
   (target, current) = each(("16", ""), ("17", "18"), ("24", "22"))
   flock = each(awkward_barns).flock("2027-{each("01", "08")}-11", target, current)
   expect_either_timer_keeps_the_rules(with_off_by(flock, each("12:00", "18:45", "23:30")), 365)
 }
 
-test "and for clocks that change beside off_by, or just as the moved lights come on" {
+test "either timer keeps the rules if clocks change beside off_by, or as moved lights come on" {
   (barn, start) = each(
     (Barn.cairo, "2027-10-25"),
     (Barn.nuuk, "2027-03-24"),

@@ -58,7 +58,7 @@ test "the log says who hit the weekly limit, and who had no sunrise" with scenar
   })
 }
 
-test "it says when the season is too short for the target" with scenarios {
+test "the log says when the season is too short for the target" with scenarios {
   with_flocks(Barn.madison.row("2027-09-01", "16"), () => {
     expect lines_of("madison", run_command("flocks.csv out --days 7").stderr) == [
       `info: hit the weekly limit from="2027-09-01" to="2027-09-07" days=7`,
@@ -139,7 +139,8 @@ test "the log's stretches are those in the saved files" (few: FewFlocks, days: U
   expect_log_matches_files(List.filled_by(few.size, i => few[i].row("barn-{i}")).join(""), days)
 }
 
-test "also where a season starts or ends in one, has several, or has one of a day" with scenarios {
+test "the log is right where a season starts or ends in a stretch, or has several or short ones"
+    with scenarios {
   var rows = Barn.azores.row("2027-10-31", "24", "24")
   for latitude in ["-90", "-77.8", "65.7", "65.73", "67.39", "67.4", "78.2", "89.9"] {
     for month in ["01", "06", "12"] {
@@ -150,7 +151,8 @@ test "also where a season starts or ends in one, has several, or has one of a da
   expect_log_matches_files(rows, each(1, 731))
 }
 
-test "it warns of a cut in the lighting, and of a longitude with the wrong sign" with scenarios {
+test "the log warns of a cut in the lighting, and of a longitude with the wrong sign"
+    with scenarios {
   rows = Barn.madison.row("2027-09-01", "16", current: "18")
     + "flipped,43.07,89.4,America/Chicago,2027-09-01,16,16\n"
     + Barn.kashgar.row("2027-09-01", "16", current: "16")
@@ -188,7 +190,7 @@ test "a flock whose longitude has the wrong sign is planned, with a warning" wit
 
 const short_current_warning = "warn: the current lighting is shorter than the daylight, so check it"
 
-test "it warns of a list that's cut off in its current lighting, and plans it as it is"
+test "a list that's cut off in its current lighting gets a warning, and is planned as it is"
     with scenarios {
   with_flocks("Hill Barn,{Barn.madison.cells},2027-12-01,16:00,1", () => {
     run = run_command("flocks.csv out --days 7")
@@ -214,7 +216,7 @@ fn expect_short_current_is_warned(row_start: Str, current: Str, timer: flocks.Ti
   })
 }
 
-test "wherever that cell is cut, it warns once if what's left is above 0:00 and under the daylight" (
+test "wherever current is cut, one warning comes if it's left above 0:00 and under the daylight" (
   any_flock: AnyFlock,
   timer: flocks.Timer,
 ) with scenarios {
@@ -224,7 +226,8 @@ test "wherever that cell is cut, it warns once if what's left is above 0:00 and 
   }
 }
 
-test "that's the start date's daylight, here 13:12, whatever the target" with scenarios {
+test "a short current is judged by the start date's daylight, here 13:12, whatever the target"
+    with scenarios {
   current = each("0", "0:01", "13:11", "13:12", "13:13")
   row_start = "barn,{Barn.madison.cells},2027-09-01,{each("10", "16")},"
   expect_short_current_is_warned(row_start, current, each(flocks.Timer.all))
@@ -244,7 +247,8 @@ test "a weekly flock's log counts its settings, and warns of those in midweek" w
   ])
 }
 
-test "that includes lights that come back on, and a change of the clocks" with scenarios {
+test "the log warns of midweek settings for lights that come back on, and for a clock change"
+    with scenarios {
   expect_log(Barn.fen.row("2027-07-12", "16"), timer: "weekly", days: 28, lines: [
     `warn: the timer needs setting in midweek date="2027-07-23"`,
     `info: planned days=28 settings=2 target_reached="2027-07-12"`,
@@ -255,7 +259,7 @@ test "that includes lights that come back on, and a change of the clocks" with s
   ])
 }
 
-test "it still describes the days that have no row" with scenarios {
+test "a weekly flock's log describes the days that have no row too" with scenarios {
   expect_log(Barn.tromso.row("2027-12-01", "16", "15"), timer: "weekly", days: 35, lines: [
     `info: hit the weekly limit from="2027-12-01" to="2027-12-21" days=21`,
     `warn: no sunrise: polar night from="2027-12-01" to="2028-01-04" days=35`,
@@ -269,7 +273,7 @@ test "it still describes the days that have no row" with scenarios {
   ])
 }
 
-test "its count and its warnings are those of the saved file" (
+test "a weekly flock's count of settings and its midweek warnings are those of its saved file" (
   barn: AwkwardBarn,
   days_later: u16,
   target: minutes.Length,
@@ -293,7 +297,7 @@ pub const clock_change_message = "warn: the clocks change while the lights are o
 
 fn clock_change_warning(date: Str) -> Text { "{clock_change_message} date=\"{date}\"" }
 
-test "it warns of a weekly row whose lights are on as the clocks go forward" with scenarios {
+test "the log warns of a weekly row whose lights are on as the clocks go forward" with scenarios {
   length = each("24:00", "23:00")
   expect_log(Barn.madison.row("2028-03-01", length, length), timer: "weekly", days: 28, lines: [
     `warn: the timer needs setting in midweek date="2028-03-12"`,
@@ -303,7 +307,7 @@ test "it warns of a weekly row whose lights are on as the clocks go forward" wit
   ])
 }
 
-test "or back" with scenarios {
+test "the log warns of a weekly row whose lights are on as the clocks go back" with scenarios {
   expect_log(
     Barn.madison.row("2027-11-01", "16", "16"),
     timer: "weekly",
@@ -318,7 +322,7 @@ test "or back" with scenarios {
   )
 }
 
-test "a daily timer goes by the dates, so it gets no such warning" with scenarios {
+test "a daily timer goes by the dates, so it gets no warning as the clocks change" with scenarios {
   expect_log(Barn.madison.row("2028-03-01", "24", "24"), timer: "daily", days: 28, lines: [
     `info: planned days=28 target_reached="2028-03-01"`,
   ])

@@ -8,7 +8,7 @@ test "the season begins on the start date, on either side of the date line" {
   expect flock.zone.to_local(day.moment_at(day.daylight.from)).date == flock.start
 }
 
-test "and where solar noon is at midnight, as on New Zealand's winter time at the South Pole" {
+test "the season begins on the start date where solar noon is at midnight, as at the South Pole" {
   flock = Barn.south_pole.flock("2027-06-01", "16")
   expect plan(flock, 2).map(day => "{day.date(flock.zone)}") == ["2027-06-01", "2027-06-02"]
 }
@@ -49,7 +49,7 @@ test "the day never shrinks below the target, and in the end reaches it" (
   expect_no_day_shrinks(Flock { ..flock, start, goal })
 }
 
-test "nor does it at every third degree of latitude, whenever the season starts" {
+test "the day never shrinks at any third degree of latitude, whenever the season starts" {
   flock = Barn.madison.flock("2027-{each(1..=12).zero_pad(2)}-15", "24")
   for latitude in -90..=90 by 3 {
     expect_no_day_shrinks(Flock {
@@ -91,11 +91,11 @@ fn expect_shrinks_only_beside_midnight_sun(flock: Flock) {
   }
 }
 
-test "no other flock's day shrinks below its target" (any_flock: AnyFlock) {
+test "a day shrinks below its target only just short of the midnight sun" (any_flock: AnyFlock) {
   expect_shrinks_only_beside_midnight_sun(any_flock.flock())
 }
 
-test "even close to those latitudes" {
+test "from 64 to 67 degrees, a day shrinks below its target only where the weekly limit forces it" {
   flock = Barn.madison.flock("2027-{each("01", "06", "12")}-11", "24")
   hemisphere = each(-1.0, 1.0)
   for twentieths in 64 * 20..=67 * 20 {
@@ -112,12 +112,12 @@ test "on a weekly timer the autumn flock starts with added light, and gains it a
 
 pub type UpToAYear = Int where 1 <= it <= 365
 
-test "a shorter season has the same settings" (any_flock: AnyFlock, days: UpToAYear) {
+test "a shorter season has the same weekly settings" (any_flock: AnyFlock, days: UpToAYear) {
   flock = on_weekly_timer(any_flock.flock())
   expect plan(flock, days) == plan(flock, 400)[..days]
 }
 
-test "the last week may run past the calendar, since it's cut" {
+test "a weekly timer's last week may run past the calendar, since it's cut" {
   expect plan(on_weekly_timer(Barn.otago.flock("9999-12-30", "16")), 1).size == 1
 }
 

@@ -89,7 +89,7 @@ test "daylight agrees with NOAA's formulas" (north: Tenths, east: Tenths, day: D
   expect_agrees_with_noaa(Place { latitude: F64(north) / 10.0, longitude: F64(east) / 5.0 }, day)
 }
 
-test "and does on every day of a year, from the polar circles to the poles" {
+test "daylight agrees with NOAA on every day of a year, from the polar circles to the poles" {
   place = Place { latitude: each(-90.0, -77.8, 66.0, 69.6, 89.9, 90.0), longitude: 166.7 }
   for day in day_of("2027-01-01")..day_of("2028-01-01") { expect_agrees_with_noaa(place, day) }
 }
@@ -119,7 +119,7 @@ test "daylight has every minute that the sun is up" (place: Place, day: DayUntil
   expect_covers_every_sunny_minute(place, day)
 }
 
-test "even on the shortest days, at the edges of the polar night" {
+test "daylight has every sunny minute of the shortest days, at the edges of the polar night" {
   hemisphere = each(-1.0, 1.0)
   for tenths in 660..=900 {
     place = Place { latitude: hemisphere * F64(tenths) / 10.0, longitude: 19.0 }
@@ -136,7 +136,7 @@ test "the extra light is split between morning and evening" {
   expect lights_around(Span { from: 400, to: 1000 }, 661) == Span { from: 370, to: 1031 }
 }
 
-test "what doesn't fit at one end of the day goes to the other" {
+test "light that doesn't fit at one end of the day goes to the other" {
   expect lights_around(Span { from: 10, to: 1400 }, 1430) == Span { from: 0, to: 1430 }
   expect lights_around(Span { from: 40, to: 1430 }, 1430) == Span { from: 10, to: 1440 }
 }

@@ -46,14 +46,14 @@ test "a weekly timer's file has a row only where the times change" {
   ]
 }
 
-test "its switches are empty while the lights stay off" {
+test "a weekly row's switches are empty while the lights stay off" {
   expect file_rows(on_weekly_timer(Barn.fen.flock("2027-07-12", "16:00")), 28) == [
     "2027-07-12,0452,2118,16:26,16:26,,,,,2027-07-22",
     "2027-07-23,0506,2105,15:59,16:00,2027-07-23,0506,2027-07-23,2106,2027-08-08",
   ]
 }
 
-test "and when they'd be on for no time at all" {
+test "a weekly row's switches are empty when the lights would be on for no time at all" {
   expect file_rows(on_weekly_timer(Barn.tromso.flock("2027-12-15", "0")), 10)
     == ["2027-12-15,,,0:00,0:00,,,,,2027-12-24"]
 }

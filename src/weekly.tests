@@ -34,12 +34,12 @@ test "lights that would last as long are on, even if they add nothing" {
   expect season(1, ten_hours, (0, 0), Goal { target: 600 }) == lit_for(7, 420, 1020)
 }
 
-test "they come on in midweek when the daylight falls to the target" {
+test "the lights come on in midweek when the daylight falls to the target" {
   expect season(1, Span { from: 236, to: 1204 }, (1, -1), Goal { target: 961 })
     == List.filled_by(4, i => Lighting { length: 968 - 2 * i }) + lit_for(3, 240, 1201)
 }
 
-test "they stay where they are until the sun gets past them" {
+test "the lights stay where they are until the sun gets past them" {
   expect season(3, ten_hours, (1, 1), Goal { target: 620, current: 620 })
     == lit_for(14, 413, 1033) + lit_for(7, 427, 1047)
 }
@@ -127,7 +127,11 @@ type Shift = Int where -6 <= it <= 6
 type Margin = Int where -40 <= it <= 40
 
 // The goal is close to the daylight, so that ties and near misses are common.
-test "so has a sun that wanders" (drifts: List<Drift>, target: Margin, current: Margin) {
+test "a sun that wanders gets the model's settings" (
+  drifts: List<Drift>,
+  target: Margin,
+  current: Margin,
+) {
   var daylight = List<Span>()
   var span = each(ten_hours, Span { from: 0, to: 1400 }, Span { from: 720, to: 720 })
   goal = Goal { target: max(span.length() + target, 0), current: max(span.length() + current, 0) }
