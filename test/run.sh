@@ -4,12 +4,15 @@ set -eu
 
 fail() { echo "$1"; exit 1; }
 
+# The later runs put every other flock on a weekly timer, and give three in five an off_by. A flock's
+# name says which it gets then, as barn-7-weekly-timed and barn-8-daily-untimed do.
 awk 'BEGIN {
   print "flock,latitude,longitude,time_zone,start,target,current"
   split("-89.4,America/Chicago 29.8,Europe/Helsinki 170.5,Pacific/Auckland", places, " ")
   for (i = 0; i < 900; i++) {
-    printf "barn-%d,%.1f,%s,2027-%02d-01,%d:00,%s\n",
-      i, i / 5 - 90, places[i % 3 + 1], i % 11 + 1, i % 5 + 14, i % 7 ? "" : "13:00"
+    name = "barn-" i (i % 2 ? "-weekly" : "-daily") (i % 5 < 3 ? "-timed" : "-untimed")
+    printf "%s,%.1f,%s,2027-%02d-01,%d:00,%s\n",
+      name, i / 5 - 90, places[i % 3 + 1], i % 11 + 1, i % 5 + 14, i % 7 ? "" : "13:00"
   }
 }' > flocks.csv
 
@@ -34,7 +37,7 @@ awk -F, '
 ' flocks.csv out/*.csv
 
 # Lines from different cores stay whole, and each names its flock.
-whole_line='^(info|warn): [a-z :,]+( [a-z_]+=[^ ]+)* flock="barn-[0-9]+"$'
+whole_line='^(info|warn): [a-z :,]+( [a-z_]+=[^ ]+)* flock="barn-[0-9]+-(daily|weekly)-(un)?timed"$'
 if grep -Ev "$whole_line" log; then fail "those lines aren't whole and tagged"; fi
 [ "$(grep -c '^info: planned' log)" -eq 900 ] || fail "some flocks aren't in the log"
 
@@ -62,40 +65,37 @@ awk 'NR == 1 { print $0 ",notes"; next } { print $0 ",\"old barn\nby the creek\"
 "$PROGRAM" noted.csv noted > summary 2> log-noted || fail "notes failed the run: $(cat log-noted)"
 [ "$(cat summary)" = "planned 900 of 900 flocks" ] || fail "wrong summary: $(cat summary)"
 diff -r out noted
-awk 'BEGIN {
+awk -F, 'NR > 1 {
   warning = "warn: the row runs over several lines, so check that no flock is hidden in it"
-  for (i = 0; i < 900; i++) {
-    printf "%s line=%d last_line=%d flock=\"barn-%d\"\n", warning, 2 * i + 2, 2 * i + 3, i
-  }
-}' > warnings
+  printf "%s line=%d last_line=%d flock=\"%s\"\n", warning, 2 * NR - 2, 2 * NR - 1, $1
+}' flocks.csv > warnings
 [ "$(sort log warnings)" = "$(sort log-noted)" ] || fail "the notes didn't add just their warnings"
 
 # Putting every other flock on a weekly timer changes nothing for the rest.
-awk 'NR == 1 { print $0 ",timer"; next } { print $0 (NR % 2 ? ",weekly" : ",daily") }' flocks.csv > timers.csv
+awk 'NR == 1 { print $0 ",timer"; next } { print $0 (/-weekly-/ ? ",weekly" : ",daily") }' flocks.csv > timers.csv
 "$PROGRAM" timers.csv timers > summary 2> log-timers || fail "timers failed the run: $(cat log-timers)"
 [ "$(cat summary)" = "planned 900 of 900 flocks" ] || fail "wrong summary: $(cat summary)"
-diff -r -x '*[13579].csv' out timers
-daily='[02468]"$'
-[ "$(grep "$daily" log | sort)" = "$(grep "$daily" log-timers | sort)" ] || fail "a daily log changed"
+diff -r -x '*-weekly-*' out timers
+[ "$(grep -e -daily- log | sort)" = "$(grep -e -daily- log-timers | sort)" ] || fail "a daily log changed"
 if grep -Ev "$whole_line" log-timers; then fail "those lines aren't whole and tagged"; fi
 
 # Each weekly flock's line in the log counts the rows of its own file.
-awk 'FNR > 1 { rows[FILENAME]++ } END { for (file in rows) print file, rows[file] }' timers/*[13579].csv > saved
+awk 'FNR > 1 { rows[FILENAME]++ } END { for (file in rows) print file, rows[file] }' timers/*-weekly-* > saved
 sed -n 's|^info: planned days=365 settings=\([0-9]*\) .* flock="\(.*\)"$|timers/\2.csv \1|p' log-timers > logged
 [ "$(wc -l < logged)" -eq 450 ] || fail "some weekly flocks aren't in the log"
 [ "$(sort saved)" = "$(sort logged)" ] || fail "the log's settings aren't the files' rows"
 
 # Giving three flocks in five an off_by changes nothing for the rest.
-awk 'NR == 1 { print $0 ",off_by"; next } { print $0 (NR % 5 < 2 ? "," : ",19:00") }' timers.csv > off-by.csv
+awk 'NR == 1 { print $0 ",off_by"; next } { print $0 (/-timed,/ ? ",19:00" : ",") }' timers.csv > off-by.csv
 "$PROGRAM" off-by.csv off-by > summary 2> log-off-by || fail "off_by failed the run: $(cat log-off-by)"
 [ "$(cat summary)" = "planned 900 of 900 flocks" ] || fail "wrong summary: $(cat summary)"
-diff -r -x '*[012567].csv' timers off-by
-untimed='[3489]"$'
-[ "$(grep "$untimed" log-timers | sort)" = "$(grep "$untimed" log-off-by | sort)" ] || fail "a log changed"
+diff -r -x '*-timed.csv' timers off-by
+[ "$(grep untimed log-timers | sort)" = "$(grep untimed log-off-by | sort)" ] || fail "a log changed"
 
-# The daily ones among them keep every day's length, and the log warns of as many days as are late.
-[ "$(cut -d, -f1-5 timers/*[026].csv)" = "$(cut -d, -f1-5 off-by/*[026].csv)" ] || fail "a length changed"
-late=$(awk -F, 'FNR > 1 && $9 != "" && $8 " " $9 > $1 " 1900" { n++ } END { print n }' off-by/*[026].csv)
-warned=$(sed -n 's|^warn: the lights go off later than off_by .* days=\([0-9]*\) flock=".*[026]"$|\1|p' log-off-by \
+# The daily flocks with an off_by keep every day's length, and the log warns of as many days as are late.
+[ "$(cut -d, -f1-5 timers/*-daily-timed.csv)" = "$(cut -d, -f1-5 off-by/*-daily-timed.csv)" ] \
+  || fail "a length changed"
+late=$(awk -F, 'FNR > 1 && $9 != "" && $8 " " $9 > $1 " 1900" { n++ } END { print n }' off-by/*-daily-timed.csv)
+warned=$(sed -n 's|^warn: the lights go off later than off_by .* days=\([0-9]*\) flock=".*-daily-timed"$|\1|p' log-off-by \
   | awk '{ n += $1 } END { print n }')
 [ "$late" -gt 0 ] && [ "$late" -eq "$warned" ] || fail "$late days are late, but the log warns of $warned"
