@@ -45,11 +45,9 @@ about 23:30, as for a barn in Cairo.
   few minutes.
 - Sunrise and sunset are when the sun's upper edge is on a flat, sea-level horizon. Sunrise is rounded
   down to a minute and sunset up.
-- A flock that's already lit climbs from its `current`. If that's above the target, it's cut to the
-  target on the start date, with a warning.
-- On a daily timer, the start date has no added light, unless the flock is already lit. From there the
-  day grows by two or three minutes daily, and not in weekly jumps. Where the sun sets another pace,
-  the day follows it, and the weekly limit repeats that pace a week later.
+- Before the start date, a day counts as lit for its daylight or for `current`, whichever is longer.
+- On a daily timer the day grows by two or three minutes daily, and not in weekly jumps. Where the sun
+  sets another pace, the day follows it, and the weekly limit repeats that pace a week later.
 - Between 65 and 66 degrees north or south, a natural day of over 22 hours can outrun the weekly limit
   until midsummer, and then shrink. Holding it would break the limit, so the lit day dips, and the dip
   can come back every week until the day reaches the target. At 65.25 south and longitude 0, starting
@@ -89,8 +87,8 @@ about 23:30, as for a barn in Cairo.
   days before the change and those after it move separately.
 - If the clocks show the time twice, it's the first that counts. If they skip it, the lights go off in
   the last minute before the jump.
-- A day is late if its `off_date` and `off` are after `off_by` on its `date`. That includes lights that
-  add nothing to the daylight, or are on around the clock. A day whose lights stay off is never late.
+- Lights can be late even if they add nothing to the daylight, or are on around the clock. A day whose
+  lights stay off is never late.
 
 ### The move out of a repeated hour
 - This comes last, and is for one day alone, on either timer. A switch that would fall in the second
@@ -121,8 +119,7 @@ about 23:30, as for a barn in Cairo.
   though the list is valid CSV.
 
 ### The log
-- A flock has hit the weekly limit on each day that's lit for less than its target.
-- The log warns if mean solar noon on the start date is before 08:00 or from 16:00 on. The flock is
-  still planned.
+- A weekly flock's log describes every day, and not just those that have a row.
+- The sun is "far from noon" if mean solar noon on the start date is before 08:00 or from 16:00 on.
 - A weekly row counts as lit while the clocks change if its lights are planned to come on before the
   change, and to go off at or after it. A new name for the same time isn't a change.
